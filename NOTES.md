@@ -1,0 +1,17 @@
+# Notes
+
+## Open questions about the spec
+- **What is the engine's table format?** The spec calls it private and gives no widths. We chose
+  32-bit addresses, a 16-bit length and a 16-bit stack depth.
+- **Which is the inner of two regions with the same range?** We take the one that's listed first,
+  as a first-match table would.
+- **Does a block change size when it moves?** We assume not. If the engine adds a jump to a block
+  that used to fall through, that jump has to be counted in the block's size, and in the regions.
+
+## Rules that must always hold
+1. An error at any instruction reaches the innermost handler that enclosed it before the blocks
+   moved, at that handler's new address and with its saved stack depth.
+2. An error at an unprotected instruction reaches no handler.
+3. Two ranges are merged only when both their handler and their saved stack depth agree.
+4. A range that's too long for its field is split, and no instruction falls between the pieces.
+5. No table is output until the old Rust lookup has given the right answer at every instruction.
