@@ -1,0 +1,18 @@
+// The scripting engine's own code for its handler tables, which is the Rust crate in engine/.
+
+// Counts instructions from the start of a function.
+pub type Address = Int where 0 <= it <= 0xffff_ffff
+
+// Where an error goes: the handler's address, and the depth that the stack is cut back to.
+pub data Landing { handler: u32, depth: u16 }
+
+// One row of a table, which protects `length` instructions from `start`.
+pub data Entry { start: u32, length: u16, landing: Landing }
+
+pub port Engine {
+  encode(entries: [Entry]) readonly -> List<u8>
+
+  // Runs the engine's lookup once at each address in start..end.
+  look_up(encoded: [u8], start: u32, end: u32) readonly -> List<Landing?>
+    guarded claim result.size == max(Int(end) - start, 0)
+}
