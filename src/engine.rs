@@ -1,7 +1,8 @@
 //! The Rust side of engine.stet, which passes its calls on to the crate in engine/.
 
 mod stet;
-use stet::{Entry, Landing};
+use handler_table::old_writer;
+use stet::{Entry, Landing, Region};
 
 pub fn encode(entries: &[Entry]) -> Vec<u8> {
     let entries: Vec<_> = entries
@@ -19,6 +20,18 @@ pub fn look_up(encoded: &[u8], start: u32, end: u32) -> Vec<Option<Landing>> {
     (start..end)
         .map(|address| handler_table::look_up(encoded, address).map(from_engine))
         .collect()
+}
+
+pub fn write_with_old_writer(regions: &[Region]) -> Option<Vec<u8>> {
+    let regions: Vec<_> = regions
+        .iter()
+        .map(|region| old_writer::Region {
+            start: region.start,
+            end: region.end,
+            landing: to_engine(&region.landing),
+        })
+        .collect();
+    old_writer::write(&regions)
 }
 
 fn to_engine(landing: &Landing) -> handler_table::Landing {

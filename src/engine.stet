@@ -9,10 +9,16 @@ pub data Landing { handler: u32, depth: u16 }
 // One row of a table, which protects `length` instructions from `start`.
 pub data Entry { start: u32, length: u16, landing: Landing }
 
+// A protected stretch of code, from `start` up to but not including `end`.
+pub data Region { start: u32, end: u32, landing: Landing }
+
 pub port Engine {
   encode(entries: [Entry]) readonly -> List<u8>
 
   // Runs the engine's lookup once at each address in start..end.
   look_up(encoded: [u8], start: u32, end: u32) readonly -> List<Landing?>
     guarded claim result.size == max(Int(end) - start, 0)
+
+  // The writer that this program replaces. Only the tests call it, to compare the two.
+  write_with_old_writer(regions: [Region]) readonly -> List<u8>?
 }

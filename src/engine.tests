@@ -28,3 +28,18 @@ test "the lookup agrees with a search of the entries" (rows: List<(u8, u8, Landi
     expect found == first?.landing
   }
 }
+
+test "the old writer puts an inner region first" {
+  regions = [
+    Region { start: 1, end: 4, landing: outer },
+    Region { start: 2, end: 3, landing: inner },
+  ]
+  encoded = Engine.write_with_old_writer(regions) else panic("both regions fit")
+  expect Engine.look_up(encoded, 0, 5) == [none, outer, inner, outer, none]
+}
+
+test "the old writer gives up on a long region" {
+  expect Engine.write_with_old_writer([Region { start: 0, end: 65_535, landing: inner }])
+    is not none
+  expect Engine.write_with_old_writer([Region { start: 0, end: 65_536, landing: inner }]) is none
+}

@@ -10,6 +10,8 @@
 //! | 6-7   | the saved stack depth             |
 //! | 8-11  | the handler's address             |
 
+pub mod old_writer;
+
 const ENTRY_BYTES: usize = 12;
 
 /// Where an error goes: the handler's address, and the depth that the stack is cut back to.
