@@ -9,6 +9,9 @@ pub data Landing { handler: u32, depth: u16 }
 // One row of a table, which protects `length` instructions from `start`.
 pub data Entry { start: u32, length: u16, landing: Landing }
 
+// The address just past the entry.
+pub fn Entry.end(self) -> Int { Int(@start) + @length }
+
 // A protected stretch of code, from `start` up to but not including `end`.
 pub data Region { start: u32, end: u32, landing: Landing }
 

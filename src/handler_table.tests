@@ -1,0 +1,19 @@
+const landing = Landing { handler: 7, depth: 1 }
+
+// Returns the start and length of each entry, after protecting each start..end in turn.
+fn spans_of(ranges: [(Address, Address, Landing)]) -> List<(Int, Int)> {
+  var built = Table.new()
+  for (start, end, target) in ranges { built.protect(start, end, target) }
+  built.entries.map(entry => (Int(entry.start), Int(entry.length)))
+}
+
+test "a range too long for its field is split with no gap" {
+  expect spans_of([(3, 65_538, landing)]) == [(3, 65_535)]
+  expect spans_of([(3, 65_539, landing)]) == [(3, 65_535), (65_538, 1)]
+  expect spans_of([(0, 131_070, landing)]) == [(0, 65_535), (65_535, 65_535)]
+}
+
+test "the longest range ends at the last address" {
+  spans = spans_of([(0, 0xffff_ffff, landing)])
+  expect spans.size == 65_537 and spans.last() == (0xffff_0000, 65_535)
+}
