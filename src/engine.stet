@@ -1,7 +1,10 @@
 // The scripting engine's own code for its handler tables, which is the Rust crate in engine/.
 
+// The most instructions that a function can have, since an address is 32 bits.
+pub const max_code_size = 0xffff_ffff
+
 // Counts instructions from the start of a function.
-pub type Address = Int where 0 <= it <= 0xffff_ffff
+pub type Address = Int where 0 <= it <= max_code_size
 
 // Where an error goes: the handler's address, and the depth that the stack is cut back to.
 pub data Landing { handler: u32, depth: u16 }
@@ -14,6 +17,7 @@ pub fn Entry.end(self) -> Int { Int(@start) + @length }
 
 // A protected stretch of code, from `start` up to but not including `end`.
 pub data Region { start: u32, end: u32, landing: Landing }
+  where start <= end, "a region can't end before it starts"
 
 pub port Engine {
   encode(entries: [Entry]) readonly -> List<u8>
