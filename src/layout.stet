@@ -1,0 +1,134 @@
+// Maps addresses between the old order of a function's blocks and the new one.
+import ./engine { Address, max_code_size }
+
+// A block is known by its index in the old order.
+pub type Problem = too_large | repeated(block: Size) | left_out(block: Size)
+
+// `sizes` has each block's size in the old order, and `order` has their indexes in the new one.
+// Each list of starts ends with the size of the whole function.
+pub type Layout {
+  pub readonly sizes: List<Address>,
+  pub readonly order: List<Size>,
+  pub readonly old_starts: List<Address>,
+  pub readonly new_starts: List<Address>,
+  positions: List<Size>,  // Each block's index in `order`.
+}
+  // Every block is placed exactly once.
+  claim @order.size == @sizes.size and @positions.size == @sizes.size
+  claim every position, block in @order { @positions.get(block) == position }
+  claim every block, position in @positions { @order.get(position) == block }
+  // In each order, the blocks follow one another from address 0, and keep their sizes.
+  claim @old_starts.size == @sizes.size + 1 and @new_starts.size == @sizes.size + 1
+  claim @old_starts[0] == 0 and @new_starts[0] == 0
+  claim every block, size in @sizes { @old_starts[block + 1] == @old_starts[block] + size }
+  claim every position, block in @order {
+    @new_starts[position + 1] == @new_starts[position] + @sizes[block]
+  }
+  claim @old_starts[@sizes.size] == @new_starts[@sizes.size]
+
+pub fn Layout.new(sizes: [Address], order: [Size]) -> Layout {
+  require every block in order { block < sizes.size }
+  claim if succeeds { result.sizes == sizes and result.order == order }
+
+  positions = positions_in(order, sizes.size)
+  old_starts = starts_of(sizes)
+  new_starts = starts_of(order.map(block => sizes[block]))
+  prove every block in 0..sizes.size { order.count_of(block) == 1 }
+  prove is_permutation(order, range_list(0, sizes.size))
+  proof permutation_size(order, range_list(0, sizes.size))
+  proof permutation_sum(order, range_list(0, sizes.size), block => sizes.get(block) else 0)
+  Layout { sizes, order, old_starts, new_starts, positions }
+}
+
+// How many instructions the function has.
+pub fn Layout.size(self) -> Address { @old_starts[@sizes.size] }
+
+// True if the instruction that was at `from` is now at `to`, since both are the same distance into
+// the same block.
+pub spec fn Layout.moves(self, from: Int, to: Int) -> Bool {
+  any position, block in @order {
+    offset = to - @new_starts[position]
+    0 <= offset < @sizes[block] and from == @old_starts[block] + offset
+  }
+}
+
+// No two instructions are moved to one address, and no instruction is moved to two.
+pub proof fn moves_one_to_one(layout: Layout, from: Int, to: Int, other_from: Int, other_to: Int) {
+  require layout.moves(from, to), layout.moves(other_from, other_to)
+  claim (from == other_from) == (to == other_to)
+
+  prove layout.old_starts.is_sorted() and layout.new_starts.is_sorted()
+}
+
+pub fn Layout.new_address(self, address: Address) -> Address {
+  proved require address < @size()
+  claim @moves(address, result) and result < @size()
+
+  block = index_at(@old_starts, address)
+  @new_starts[@positions[block]] + (address - @old_starts[block])
+}
+
+// Code that moved as one piece: `length` instructions that used to begin at `old_start`.
+pub data Origin { old_start: Address, length: Address }
+
+// Returns where the code came from, between a new address and the end of its block.
+pub fn Layout.origin(self, address: Address) -> Origin {
+  proved require address < @size()
+  claim result.length > 0
+  claim address + result.length <= @size() and result.old_start + result.length <= @size()
+  claim every to in address..address + result.length {
+    @moves(result.old_start + (to - address), to)
+  }
+
+  position = index_at(@new_starts, address)
+  Origin {
+    old_start: @old_starts[@order[position]] + (address - @new_starts[position]),
+    length: @new_starts[position + 1] - address,
+  }
+}
+
+fn index_at(starts: [Address], address: Address) -> Size {
+  proved require starts.size > 0 and starts[0] <= address < starts[starts.size - 1]
+  claim result + 1 < starts.size and starts[result] <= address < starts[result + 1]
+
+  starts.partition_point(start => start <= address) - 1
+}
+
+fn starts_of(sizes: [Address]) -> List<Address> {
+  claim fails == (sizes.sum() > max_code_size)
+  claim if succeeds { result.size == sizes.size + 1 and result[0] == 0 }
+  claim if succeeds {
+    every i, size in sizes { result[i + 1] == result[i] + size }
+  }
+
+  claim if succeeds { result[sizes.size] == sizes.sum() }
+
+  var starts: List<Address> = [0]
+  for i, size in sizes {
+    starts.push(Address.of(starts[i] + size) else fail Problem.too_large)
+  }
+
+  starts
+}
+
+fn positions_in(order: [Size], block_count: Size) -> List<Size> {
+  proved require every block in order { block < block_count }
+  claim if succeeds { result.size == block_count }
+  claim if succeeds {
+    every position, block in order { result[block] == position }
+  }
+
+  claim if succeeds {
+    every block, position in result { order.get(position) == block }
+  }
+
+  var found = List<Size?>.filled(block_count, none)
+  for position, block in order {
+    if found[block] is not none { fail Problem.repeated(block) }
+    found[block] = position
+  }
+
+  var positions = List<Size>()
+  for block, position in found { positions.push(position else fail Problem.left_out(block)) }
+  positions
+}
