@@ -1,0 +1,60 @@
+// A function whose blocks have moved, and where an error at each of its instructions has to go.
+import ./engine { Address, Landing, Region }
+import ./layout { Layout }
+import ./nesting { Nesting, is_innermost }
+
+// Each case holds the index of the region that's at fault.
+pub type Problem = ends_outside(region: Size) | handler_outside(region: Size)
+
+// The regions are in old addresses.
+pub type Code { pub readonly layout: Layout, pub readonly nesting: Nesting }
+  claim every region in @nesting.regions { region.landing.handler < @layout.size() }
+
+pub fn Code.new(take layout: Layout, regions: [Region]) -> Code {
+  claim if succeeds {
+    result.layout == old layout and result.nesting.regions == regions
+  }
+
+  for index, region in regions {
+    if region.end > layout.size() { fail Problem.ends_outside(index) }
+    if region.landing.handler >= layout.size() { fail Problem.handler_outside(index) }
+  }
+
+  Code { layout, nesting: Nesting(regions) }
+}
+
+pub fn Code.size(self) -> Address { @layout.size() }
+
+// The rule that every table has to keep. `found` is right for the instruction that's now at
+// `address` if it has the depth of the innermost region that enclosed that instruction before the
+// move, and the new address of that region's handler. If no region enclosed it, only none is right.
+pub spec fn Code.is_right(self, address: Int, found: Landing?) -> Bool {
+  regions = @nesting.regions
+  any from in 0..@size() {
+    @layout.moves(from, address) and match found {
+      none => is_innermost(regions, from, none)
+      some(landing) => any index, region in regions {
+        is_innermost(regions, from, index)
+          and landing.depth == region.landing.depth
+          and @layout.moves(region.landing.handler, landing.handler)
+      }
+    }
+  }
+}
+
+// Instructions whose errors all go to `landing`, up to `end`. Both are in new addresses.
+pub data Run { end: Address, landing: Landing? }
+
+// Returns the run from a new address to the next edge of a block or a region.
+pub fn Code.run_from(self, start: Address) -> Run {
+  proved require start < @size()
+  claim start < result.end <= @size()
+  claim every address in start..result.end { @is_right(address, result.landing) }
+
+  origin = @layout.origin(start)
+  stretch = @nesting.stretch_at(origin.old_start)
+  end = start + min(origin.length, stretch.end - origin.old_start)
+  innermost = stretch.region else return Run { end, landing: none }
+  Landing { handler, depth } = @nesting.regions[innermost].landing
+  Run { end, landing: Landing { handler: u32(@layout.new_address(handler)), depth } }
+}
