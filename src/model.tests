@@ -1,0 +1,66 @@
+// A plain model of the spec. It compiles a function a step at a time, notes on each instruction
+// which `try` was the innermost, and then moves the instructions themselves.
+import random
+import ./code { Code }
+import ./engine { Landing, Region }
+import ./layout { Layout }
+
+// There are few handlers and depths, so that different regions often share them.
+pub type Few = u8 where it < 3
+pub type Step = emit(count: Few) | end_block | begin_try(handler: Few, depth: Few) | end_try
+
+data Instruction { old_address: u32, landing: Landing? }
+data OpenTry { start: u32, landing: Landing }
+
+pub type Model { blocks: List<List<Instruction>>, pub readonly regions: List<Region> }
+
+pub fn Model.new(steps: [Step]) -> Model {
+  // The handlers are the first three instructions, which each have a block of their own.
+  var blocks =
+    List.filled_by(3, at => List.filled(1, Instruction { old_address: u32(at), landing: none }))
+  var block = List<Instruction>(), regions = List<Region>(), open = List<OpenTry>(), next: u32 = 3
+  for step in steps {
+    match step {
+      :emit(count) => for _ in 0..count {
+        block.push(Instruction { old_address: next, landing: open.last()?.landing })
+        next += 1
+      }
+      :end_block => blocks.push(replace(edit block, []))
+      :begin_try(handler, depth) =>
+        open.push(OpenTry { start: next, landing: Landing { handler, depth } })
+      :end_try => if open.pop() is some(done) {
+        regions.push(Region { start: done.start, end: next, landing: done.landing })
+      }
+    }
+  }
+
+  for done in reverse open {
+    regions.push(Region { start: done.start, end: next, landing: done.landing })
+  }
+
+  blocks.push(block)
+  Model { blocks, regions }
+}
+
+pub fn Model.old_order(self) -> List<Size> { List<Size>.filled_by(@blocks.size, index => index) }
+
+pub fn Model.shuffled_order(self, seed: u64) -> List<Size> {
+  var order = @old_order(), rng = random.new(seed)
+  rng.shuffle(edit order)
+  order
+}
+
+// Where an error goes at each instruction, once the blocks are in this order.
+pub fn Model.landings(self, order: [Size]) -> List<Landing?> {
+  moved = order.flat_map(index => @blocks[index])
+  moved.map(instruction => instruction.landing.map(landing => {
+    handler =
+      moved.find_where(each => each.old_address == landing.handler) else panic("it was lost")
+    Landing { handler: u32(handler), depth: landing.depth }
+  }))
+}
+
+// The same function, as the real program takes it.
+pub fn Model.code(self, order: [Size]) -> Code {
+  Code(Layout(@blocks.map(block => block.size), order), @regions)
+}
