@@ -1,0 +1,58 @@
+// Reads a function's blocks, regions and new order from JSON, as README.md describes.
+import json { Json }
+import ./code { Code }
+import ./engine { Address, Landing, Region, max_code_size }
+import ./layout { Layout }
+import ./nesting
+
+pub data Invalid { message: Text }
+
+data Function is Json { blocks: List<Block>, regions: List<ListedRegion>, order: List<Text> }
+data Block is Json { name: Text, size: Address }
+
+data ListedRegion is Json { start: u32, end: u32, handler: u32, depth: u16 }
+  where start <= end, "ends before it starts"
+
+pub fn parse(source: [u8]) -> Code {
+  function = json.decode_strict<Function>(source) catch e { fail Invalid { message: "{e}" } }
+  regions = function.regions.map(listed => {
+    landing = Landing { handler: listed.handler, depth: listed.depth }
+    Region { start: listed.start, end: listed.end, landing }
+  })
+
+  moved = function.layout()
+  Code(moved, regions) catch e {
+    message = match e {
+      code.Problem(:ends_outside(index)) => "regions[{index}] ends past the end of the code"
+      code.Problem(:handler_outside(index)) =>
+        "regions[{index}] has a handler past the end of the code"
+      nesting.Crossing { first, second } =>
+        "regions[{first}] and regions[{second}] overlap, but neither is inside the other"
+    }
+
+    fail Invalid { message }
+  }
+}
+
+fn Function.layout(self) -> Layout {
+  var indexes = Map<Text, Size>()
+  for index, block in @blocks {
+    if indexes.has(block.name) {
+      fail Invalid { message: "two blocks are named {json.quote(block.name)}" }
+    }
+
+    indexes[block.name] = index
+  }
+
+  order = @order.map(name => indexes.get(name)
+    else fail Invalid { message: "the order has {json.quote(name)}, which isn't a block" })
+  Layout(@blocks.map(block => block.size), order) catch problem {
+    message = match problem {
+      :too_large => "the code has more than {max_code_size.with_commas()} instructions"
+      :repeated(block) => "the order has {json.quote(@blocks[block].name)} twice"
+      :left_out(block) => "the order leaves out {json.quote(@blocks[block].name)}"
+    }
+
+    fail Invalid { message }
+  }
+}
