@@ -1,0 +1,74 @@
+// These tests run the real main on a simulated machine, with the real Rust code.
+import system { FakeDisk, FakeEnv, FakeLog, FakeStdout }
+
+const cold_block: [u8] = embed "../examples/cold_block.json"
+
+fn starting_disk() -> FakeDisk {
+  var disk = FakeDisk.new()
+  disk.files["function"] = cold_block
+  disk.files["table"] = "earlier".bytes
+  disk
+}
+
+with Env = FakeEnv.new(),
+  Fs, Disk, FileInfo, FileControl = starting_disk(),
+  Log = FakeLog.new(),
+  Stdout, Console = FakeStdout.new()
+
+fn run_with(arguments: Str) -> u8 {
+  Env.arguments = arguments.words().map(word => "{word}")
+  main()
+}
+
+fn saved(name: Str) -> List<u8> { Fs.files.get(name) else panic("{name} is gone") }
+
+test "it lists the table, and saves nothing unless it's asked to" {
+  expect run_with("function") == 0 and saved("table") == "earlier".bytes
+  expect Stdout.out == """
+    1..3 -> handler 9, depth 0
+    3..6 -> handler 11, depth 2
+    6..9 -> handler 9, depth 0
+    11..13 -> handler 9, depth 0
+    13..16 -> handler 11, depth 2
+
+    """
+}
+
+test "the saved table sends each instruction to its handler" {
+  expect run_with("function --out table") == 0
+  outer = Landing { handler: 9, depth: 0 }
+  inner = Landing { handler: 11, depth: 2 }
+  expect Engine.look_up(saved("table"), 0, 9)
+    == [none, outer, outer, inner, inner, inner, outer, outer, outer]
+  expect Engine.look_up(saved("table"), 9, 17)
+    == [none, none, outer, outer, inner, inner, inner, none]
+}
+
+test "a function with no code has an empty table" {
+  Fs.files["function"] = `{"blocks": [], "regions": [], "order": []}`.bytes
+  expect run_with("function -o table") == 0 and saved("table").is_empty() and Stdout.out == ""
+}
+
+test "a bad function leaves the earlier table alone" {
+  Fs.files["function"] = `{"blocks": [], "regions": [], "order": ["a"]}`.bytes
+  expect run_with("function -o table") == 1 and saved("table") == "earlier".bytes
+  expect Log.lines == [`range-table: the order has "a", which isn't a block`]
+}
+
+test "a table that fails its check is neither saved nor listed" {
+  Engine.encode.answer_next([])
+  expect run_with("function -o table") == 3
+    and saved("table") == "earlier".bytes
+    and Stdout.out == ""
+  expect Log.lines
+    == ["range-table: the check failed at 1: found no handler; expected handler 9, depth 0"]
+}
+
+test "the input is never overwritten" {
+  expect run_with("function -o ./function") == 2 and saved("function") == cold_block
+}
+
+test "a missing input, or an output that can't be saved, is reported" {
+  expect run_with(each("missing", "function -o missing/table")) == 2 and Stdout.out == ""
+  expect Log.lines.any(line => line.contains("no such file or folder"))
+}
