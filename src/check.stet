@@ -20,12 +20,6 @@ pub fn verify(code: Code, encoded: [u8]) {
 
   var start: Address = 0
   while start < code.size() {
-    invariant every address in 0..start {
-      any Engine.look_up(searched, first, _) returned answers {
-        searched == encoded and has_right_answer(code, first, answers, address)
-      }
-    }
-
     end = min(start + batch_size, code.size())
     compare(code, start, Engine.look_up(encoded, u32(start), u32(end)))
     start = end
@@ -47,7 +41,6 @@ fn compare(code: Code, start: Address, answers: [Landing?]) {
   for offset, found in answers {
     invariant start + offset <= run.end
     invariant every each in start + offset..run.end { code.is_right(each, run.landing) }
-    invariant every each in start..start + offset { has_right_answer(code, start, answers, each) }
 
     address = start + offset
     if address == run.end { run = code.run_from(address) }

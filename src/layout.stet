@@ -33,6 +33,8 @@ pub fn Layout.new(sizes: [Address], order: [Size]) -> Layout {
   positions = positions_in(order, sizes.size)
   old_starts = starts_of(sizes)
   new_starts = starts_of(order.map(block => sizes[block]))
+
+  // Both orders have the same blocks, so they end at the same address.
   prove every block in 0..sizes.size { order.count_of(block) == 1 }
   prove is_permutation(order, range_list(0, sizes.size))
   proof permutation_size(order, range_list(0, sizes.size))

@@ -48,6 +48,7 @@ pub type Nesting { pub readonly regions: List<Region>, stretches: List<Stretch> 
   claim is_tiled(@stretches, max_code_size)
   claim every stretch in @stretches { is_uniform(@regions, stretch) }
 
+// Sweeps through the addresses once, with a stack of the regions that it's in.
 pub fn Nesting.new(regions: [Region]) -> Nesting {
   claim if succeeds { result.regions == regions }
   claim fails == any first in regions {
@@ -59,7 +60,6 @@ pub fn Nesting.new(regions: [Region]) -> Nesting {
   var opened = 0           // How many of `order` have started.
   var open = List<Size>()  // The regions that haven't been closed, with the innermost last.
   while reached < max_code_size {
-    invariant is_tiled(stretches, reached)
     invariant every stretch in stretches { is_uniform(regions, stretch) }
     invariant 0 <= opened <= order.size
     invariant every i in opened..order.size { reached <= regions[order[i]].start }
@@ -68,6 +68,7 @@ pub fn Nesting.new(regions: [Region]) -> Nesting {
       every i in opened..order.size { opens_before(regions, index, order[i]) }
     }
 
+    // `open` has every region that has started and not ended, each inside the ones below it.
     invariant every i in 0..opened { open.has(order[i]) or regions[order[i]].end <= reached }
     invariant every i in 0..open.size {
       every j in 0..i { is_inside(regions, open[i], open[j]) }

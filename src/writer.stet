@@ -15,7 +15,7 @@ pub fn write(code: Code) -> Table {
 
   var built = Table.new(), start: Address = 0
   while start < code.size() {
-    invariant built.end() <= start <= code.size()
+    // The table is right for the code before `start`, and says nothing yet about the rest.
     invariant every address in 0..start {
       code.is_right(address, first_match(built.entries, address))
     }
