@@ -15,3 +15,12 @@
 3. Two ranges are merged only when both their handler and their saved stack depth agree.
 4. A range that's too long for its field is split, and no instruction falls between the pieces.
 5. No table is output until the old Rust lookup has given the right answer at every instruction.
+
+## Other rules
+- An empty block or an empty region is allowed, and gets no entry.
+- A handler may be any instruction, even one in the middle of a block or inside its own region.
+- A long range is split into entries of 65,535 instructions, and then one for what's left.
+- A function with nothing protected has an empty table, which is saved as an empty file.
+- A JSON field that's unknown, repeated or missing is refused.
+- `--out` replaces its file whole or not at all, and may not be the input. The table is saved before
+  it's listed, so it stays saved if the listing can't be written.
