@@ -1,5 +1,6 @@
 // These tests run the real main on a simulated machine, with the real Rust code.
 import system { FakeDisk, FakeEnv, FakeLog, FakeStdout }
+import ./model { Model, Step }
 
 const cold_block: [u8] = embed "../examples/cold_block.json"
 
@@ -42,6 +43,52 @@ test "the saved table sends each instruction to its handler" {
     == [none, outer, outer, inner, inner, inner, outer, outer, outer]
   expect Engine.look_up(saved("table"), 9, 17)
     == [none, none, outer, outer, inner, inner, inner, none]
+}
+
+// Runs the command on the model's JSON, and compares every byte that it saves or prints.
+fn expect_model_output(model: Model, seed: u64, scale: u32) {
+  order = model.shuffled_order(seed)
+  Fs.files["function"] = model.source(order, scale, seed).bytes
+  var bytes = List<u8>(), lines = ""
+  for Entry { start, length, landing } in model.entries(order, scale) {
+    bytes.put_le32(start)
+    bytes.put_le16(length)
+    bytes.put_le16(landing.depth)
+    bytes.put_le32(landing.handler)
+    lines.add("{start}..{start + length} -> handler {landing.handler}, depth {landing.depth}\n")
+  }
+
+  expect run_with("function -o table") == 0
+  expect saved("table") == bytes
+  expect Stdout.out == lines
+}
+
+test "from JSON to the saved bytes and the listing, it agrees with the model" (
+  steps: List<Step>,
+  seed: u64,
+) {
+  expect_model_output(Model(steps), seed, scale: 1)
+}
+
+// Each instruction becomes up to 65,536 lookups, so there are few steps.
+type FewSteps = List<Step> where it.size <= 12
+
+// One, two or three stretched instructions fill an entry exactly, or go just past that.
+table Stretch | scale: u32 {
+  third       | 21_845
+  over_half   | 32_768
+  full        | 65_535
+  over_full   | 65_536
+}
+
+test "it agrees with the model when ranges are too long for one entry" (
+  depth: u16,
+  steps: FewSteps,
+  seed: u64,
+  stretch: Stretch,
+) {
+  protected: List<Step> = [:begin_any_try(0, depth), :emit(2)]
+  expect_model_output(Model(protected + steps), seed, stretch.scale)
 }
 
 test "a function with no code has an empty table" {
