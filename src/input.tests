@@ -1,3 +1,5 @@
+import ./model { Few }
+
 const sample = """
   \{
     "blocks": [\{"name": "a", "size": 4}, \{"name": "b", "size": 2}],
@@ -56,5 +58,120 @@ test "damaged input is read or refused, and never panics" (position: u16, new_by
   _ = parse(source) catch e {
     expect not e.message.is_empty()
     return
+  }
+}
+
+test "a field that's missing, repeated or unknown is refused at every level" {
+  expect refusal(`"regions": [`, `"regions": [], "regions": [`) == `"regions": appears twice`
+  expect refusal(`"size": 2`, `"size": 2, "size": 2`) == `"blocks[1].size": appears twice`
+  expect refusal(`"size": 2`, `"size": 2, "cold": true`)
+    == `"blocks[1]": line 2: the name at column 65 isn't allowed here`
+  expect refusal(`"depth": 8`, `"depth": 8, "kind": 1`)
+    == `"regions[1]": line 5: the name at column 54 isn't allowed here`
+  for (part, path) in [
+    (`"name": "a", `, "blocks[0].name"),
+    (`, "size": 4`, "blocks[0].size"),
+    (`"start": 0, `, "regions[0].start"),
+    (`"end": 3, `, "regions[0].end"),
+    (`"handler": 5, `, "regions[0].handler"),
+    (`, "depth": 7`, "regions[0].depth"),
+  ] {
+    expect refusal(part, "") == "\"{path}\": is needed"
+  }
+
+  expect parse(
+    each(
+      `{"regions": [], "order": []}`,
+      `{"blocks": [], "order": []}`,
+      `{"blocks": [], "regions": []}`,
+    )
+  ) fails Invalid { .. }
+}
+
+// Every complaint that's true of the function, by README.md's rules.
+fn faults_of(function: Function) -> List<Text> {
+  var faults = List<Text>()
+  for block in function.blocks {
+    name = json.quote(block.name)
+    if function.blocks.count(other => other.name == block.name) > 1 {
+      faults.push("two blocks are named {name}")
+    }
+
+    placed = function.order.count(each => each == block.name)
+    if placed == 0 { faults.push("the order leaves out {name}") }
+    if placed > 1 { faults.push("the order has {name} twice") }
+  }
+
+  for name in function.order {
+    if function.blocks.all(block => block.name != name) {
+      faults.push("the order has {json.quote(name)}, which isn't a block")
+    }
+  }
+
+  size = function.blocks.sum(block => Int(block.size))
+  for index, region in function.regions {
+    if region.end > size {
+      faults.push("regions[{index}] ends past the end of the code")
+    }
+
+    if region.handler >= size {
+      faults.push("regions[{index}] has a handler past the end of the code")
+    }
+
+    for other_index, other in function.regions {
+      if region.start < other.start < region.end < other.end {
+        faults.push(
+          "regions[{index}] and regions[{other_index}] overlap, but neither is inside the other"
+        )
+      }
+    }
+  }
+
+  faults
+}
+
+fn expect_true_verdict(function: Function) {
+  faults = faults_of(function)
+  _ = parse(json.encode(function)) catch e {
+    expect faults.has(e.message)
+    return
+  }
+
+  expect faults.is_empty()
+}
+
+// A reader that folded case or trimmed names would confuse these.
+const similar_names: List<Text> = ["a", "A", "a "]
+
+type Names = List<Few> where it.size <= 4
+
+test "names are refused only for a fault that they have, and otherwise accepted" (
+  blocks: Names,
+  order: Names,
+) {
+  expect_true_verdict(Function {
+    blocks: blocks.map(name => Block { name: similar_names[name], size: name }),
+    regions: [],
+    order: order.map(name => similar_names[name]),
+  })
+}
+
+test "each list of three small regions is accepted, or refused with the right indexes" {
+  var choices = List<ListedRegion>()
+  for end in 0..=5 {
+    for start in 0..=end {
+      choices.push(ListedRegion { start: u32(start), end: u32(end), handler: 3, depth: 0 })
+    }
+  }
+
+  choices.push(ListedRegion { start: 0, end: 1, handler: 4, depth: 0 })
+  choices.push(ListedRegion { start: 1, end: 1, handler: 4, depth: 0 })
+  blocks: List<Block> = [Block { name: "a", size: 4 }]
+  for first in choices {
+    for second in choices {
+      for third in choices {
+        expect_true_verdict(Function { blocks, regions: [first, second, third], order: ["a"] })
+      }
+    }
   }
 }
