@@ -6,6 +6,7 @@ import cli
 import io
 import system
 import ./check
+import ./encoding
 import ./engine { Engine, Entry, Landing }
 import ./input
 import ./writer
@@ -38,6 +39,7 @@ fn run(options: Options) {
   entries = writer.write(code).entries
   encoded = Engine.encode(entries)
   check.verify(code, encoded)
+  encoding.verify(entries, encoded)
 
   if options.out is some(out) { io.save(out.path(), encoded) }
   io.write_stdout(listing(entries))
@@ -67,6 +69,10 @@ fn main() -> u8 {
         3,
         "the check failed at {address}: found {describe(found)}; expected {describe(expected)}",
       )
+      encoding.Mismatch(:size(expected, found)) =>
+        report(3, "the check failed: the table has {found} bytes; expected {expected}")
+      encoding.Mismatch(:entry(index)) =>
+        report(3, "the check failed: entry {index} wasn't encoded as it was written")
     }
   }
 

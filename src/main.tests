@@ -111,6 +111,31 @@ test "a table that fails its check is neither saved nor listed" {
     == ["range-table: the check failed at 1: found no handler; expected handler 9, depth 0"]
 }
 
+fn cold_block_entries() -> List<Entry> { writer.write(input.parse(cold_block)).entries }
+
+test "a table with extra bytes is neither saved nor listed, though every lookup is right" {
+  landing = Landing { handler: 0, depth: 0 }
+  extra: List<u8> = each(
+    [0],
+    Engine.encode([Entry { start: 1, length: 1, landing }]),   // An earlier entry hides it.
+    Engine.encode([Entry { start: 16, length: 1, landing }]),  // It's past the end of the code.
+  )
+  Engine.encode.answer_next(Engine.encode(cold_block_entries()) + extra)
+  expect run_with("function -o table") == 3
+  expect saved("table") == "earlier".bytes and Stdout.out == ""
+  expect Log.lines
+    == ["range-table: the check failed: the table has {60 + extra.size} bytes; expected 60"]
+}
+
+test "nor is a table whose entries aren't the ones that would be listed" {
+  var entries = cold_block_entries()
+  entries.swap(1, 2)
+  Engine.encode.answer_next(Engine.encode(entries))
+  expect run_with("function -o table") == 3
+  expect saved("table") == "earlier".bytes and Stdout.out == ""
+  expect Log.lines == ["range-table: the check failed: entry 1 wasn't encoded as it was written"]
+}
+
 test "the input is never overwritten" {
   expect run_with("function -o ./function") == 2 and saved("function") == cold_block
 }
