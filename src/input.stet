@@ -13,7 +13,42 @@ data Block is Json { name: Text, size: Address }
 data ListedRegion is Json { start: u32, end: u32, handler: u32, depth: u16 }
   where start <= end, "ends before it starts"
 
+// True if the source is JSON for this function.
+spec fn says(source: [u8], function: Function) -> Bool {
+  is_utf8(json.unmarked(source)) and json.means_strictly(json.unmarked(source), function)
+}
+
+spec fn has_blocks_of(layout: Layout, function: Function) -> Bool {
+  layout.sizes.size == function.blocks.size
+    and layout.order.size == function.order.size
+    and every index, block in function.blocks { layout.sizes[index] == block.size }
+    and every position, name in function.order {
+      function.blocks.get(layout.order[position]) is some(block) and block.name == name
+    }
+}
+
+spec fn has_regions_of(regions: [Region], function: Function) -> Bool {
+  regions.size == function.regions.size and every index, listed in function.regions {
+    regions[index].start == listed.start
+      and regions[index].end == listed.end
+      and regions[index].landing.handler == listed.handler
+      and regions[index].landing.depth == listed.depth
+  }
+}
+
+// True if the code has just the blocks, the order and the regions that the source lists, each with
+// the same numbers and at the same index.
+pub spec fn describes(source: [u8], code: Code) -> Bool {
+  any function: Function {
+    says(source, function)
+      and has_blocks_of(code.layout, function)
+      and has_regions_of(code.nesting.regions, function)
+  }
+}
+
 pub fn parse(source: [u8]) -> Code {
+  claim if succeeds { describes(source, result) }
+
   function = json.decode_strict<Function>(source) catch e { fail Invalid { message: "{e}" } }
   regions = function.regions.map(listed => {
     landing = Landing { handler: listed.handler, depth: listed.depth }
@@ -35,8 +70,12 @@ pub fn parse(source: [u8]) -> Code {
 }
 
 fn Function.layout(self) -> Layout {
+  claim if succeeds { has_blocks_of(result, self) }
+
   var indexes = Map<Text, Size>()
   for index, block in @blocks {
+    invariant every name, at in indexes { at < index and @blocks[at].name == name }
+
     if indexes.has(block.name) {
       fail Invalid { message: "two blocks are named {json.quote(block.name)}" }
     }
