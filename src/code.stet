@@ -1,7 +1,7 @@
 // A function whose blocks have moved, and where an error at each of its instructions has to go.
 import ./engine { Address, Landing, Region }
 import ./layout { Layout }
-import ./nesting { Nesting, is_innermost }
+import ./nesting { Crossing, Nesting, crosses, is_innermost }
 
 // Each case holds the index of the region that's at fault.
 pub type Problem = ends_outside(region: Size) | handler_outside(region: Size)
@@ -13,6 +13,19 @@ pub type Code { pub readonly layout: Layout, pub readonly nesting: Nesting }
 pub fn Code.new(take layout: Layout, regions: [Region]) -> Code {
   claim if succeeds {
     result.layout == old layout and result.nesting.regions == regions
+  }
+
+  // It's only refused for a fault that it has, and the refusal names the region that has it.
+  claim if fails Problem.ends_outside(index) {
+    index < regions.size and regions[index].end > old layout.size()
+  }
+
+  claim if fails Problem.handler_outside(index) {
+    index < regions.size and regions[index].landing.handler >= old layout.size()
+  }
+
+  claim if fails Crossing { first, second } {
+    first < regions.size and second < regions.size and crosses(regions[first], regions[second])
   }
 
   for index, region in regions {

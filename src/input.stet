@@ -46,18 +46,51 @@ pub spec fn describes(source: [u8], code: Code) -> Bool {
   }
 }
 
+spec fn size_of(function: Function) -> Int { function.blocks.sum(block => block.size) }
+
+spec fn has_repeats(names: [Text]) -> Bool {
+  any second in 0..names.size {
+    any first in 0..second { names[first] == names[second] }
+  }
+}
+
+// True if the blocks fit in 32-bit addresses, and the order has each one's name just once.
+spec fn has_valid_blocks(function: Function) -> Bool {
+  names = function.blocks.map(block => block.name)
+  size_of(function) <= 4_294_967_295
+    and not has_repeats(names)
+    and not has_repeats(function.order)
+    and every name in function.order { names.has(name) }
+    and every name in names { function.order.has(name) }
+}
+
+spec fn crosses(first: ListedRegion, second: ListedRegion) -> Bool {
+  first.start < second.start < first.end < second.end
+}
+
+// True if each region and its handler are inside the code, and no two regions cross.
+spec fn has_valid_regions(function: Function) -> Bool {
+  every region in function.regions {
+    region.end <= size_of(function)
+      and region.handler < size_of(function)
+      and every other in function.regions { not crosses(region, other) }
+  }
+}
+
 pub fn parse(source: [u8]) -> Code {
   claim if succeeds { describes(source, result) }
 
-  function = json.decode_strict<Function>(source) catch e { fail Invalid { message: "{e}" } }
-  regions = function.regions.map(listed => {
-    landing = Landing { handler: listed.handler, depth: listed.depth }
-    Region { start: listed.start, end: listed.end, landing }
-  })
+  // Every valid function is accepted, and no other is.
+  claim every function: Function {
+    if says(source, function) {
+      succeeds == (has_valid_blocks(function) and has_valid_regions(function))
+    }
+  }
 
-  moved = function.layout()
-  Code(moved, regions) catch e {
+  function = json.decode_strict<Function>(source) catch e { fail Invalid { message: "{e}" } }
+  function.code() catch e {
     message = match e {
+      Invalid { message } => message
       code.Problem(:ends_outside(index)) => "regions[{index}] ends past the end of the code"
       code.Problem(:handler_outside(index)) =>
         "regions[{index}] has a handler past the end of the code"
@@ -69,12 +102,43 @@ pub fn parse(source: [u8]) -> Code {
   }
 }
 
+fn Function.code(self) -> Code {
+  claim succeeds == (has_valid_blocks(self) and has_valid_regions(self))
+  claim if succeeds {
+    has_blocks_of(result.layout, self) and has_regions_of(result.nesting.regions, self)
+  }
+
+  // A refusal names a region that has that fault, by its index in the input.
+  claim if fails code.Problem.ends_outside(index) {
+    index < @regions.size and @regions[index].end > size_of(self)
+  }
+
+  claim if fails code.Problem.handler_outside(index) {
+    index < @regions.size and @regions[index].handler >= size_of(self)
+  }
+
+  claim if fails nesting.Crossing { first, second } {
+    first < @regions.size and second < @regions.size and crosses(@regions[first], @regions[second])
+  }
+
+  regions = @regions.map(listed => {
+    landing = Landing { handler: listed.handler, depth: listed.depth }
+    Region { start: listed.start, end: listed.end, landing }
+  })
+
+  Code(@layout(), regions)
+}
+
 fn Function.layout(self) -> Layout {
-  claim if succeeds { has_blocks_of(result, self) }
+  claim succeeds == has_valid_blocks(self)
+  claim if succeeds {
+    has_blocks_of(result, self) and result.size() == size_of(self)
+  }
 
   var indexes = Map<Text, Size>()
   for index, block in @blocks {
     invariant every name, at in indexes { at < index and @blocks[at].name == name }
+    invariant every at in 0..index { indexes.get(@blocks[at].name) == at }
 
     if indexes.has(block.name) {
       fail Invalid { message: "two blocks are named {json.quote(block.name)}" }

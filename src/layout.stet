@@ -26,19 +26,36 @@ pub type Layout {
   }
   claim @old_starts[@sizes.size] == @new_starts[@sizes.size]
 
+pub spec fn is_repeated(order: [Size], block: Int) -> Bool {
+  any second in 0..order.size {
+    order[second] == block and any first in 0..second { order[first] == block }
+  }
+}
+
 pub fn Layout.new(sizes: [Address], order: [Size]) -> Layout {
   require every block in order { block < sizes.size }
   claim if succeeds { result.sizes == sizes and result.order == order }
+  claim if succeeds { result.size() == sizes.sum() }
+
+  // It's only refused for a fault that it has.
+  claim if fails Problem.too_large { sizes.sum() > 4_294_967_295 }
+  claim if fails Problem.repeated(block) { is_repeated(order, block) }
+  claim if fails Problem.left_out(block) { block < sizes.size and not order.has(block) }
 
   positions = positions_in(order, sizes.size)
   old_starts = starts_of(sizes)
-  new_starts = starts_of(order.map(block => sizes[block]))
 
   // Both orders have the same blocks, so they end at the same address.
   prove every block in 0..sizes.size { order.count_of(block) == 1 }
+  prove every block in 0..sizes.size { range_list(0, sizes.size).count_of(block) == 1 }
+  prove every block in order {
+    order.count_of(block) == range_list(0, sizes.size).count_of(block)
+  }
+
   prove is_permutation(order, range_list(0, sizes.size))
   proof permutation_size(order, range_list(0, sizes.size))
   proof permutation_sum(order, range_list(0, sizes.size), block => sizes.get(block) else 0)
+  new_starts = starts_of(order.map(block => sizes[block]))
   Layout { sizes, order, old_starts, new_starts, positions }
 }
 
@@ -98,6 +115,7 @@ fn index_at(starts: [Address], address: Address) -> Size {
 
 fn starts_of(sizes: [Address]) -> List<Address> {
   claim fails == (sizes.sum() > max_code_size)
+  claim if fails { fails Problem.too_large }
   claim if succeeds { result.size == sizes.size + 1 and result[0] == 0 }
   claim if succeeds {
     every i, size in sizes { result[i + 1] == result[i] + size }
@@ -124,8 +142,19 @@ fn positions_in(order: [Size], block_count: Size) -> List<Size> {
     every block, position in result { order.get(position) == block }
   }
 
+  claim never fails Problem.too_large
+  claim if fails Problem.repeated(block) { is_repeated(order, block) }
+  claim if fails Problem.left_out(block) { block < block_count and not order.has(block) }
+
   var found = List<Size?>.filled(block_count, none)
   for position, block in order {
+    invariant found.size == block_count
+    invariant every each, at in found {
+      if at is some(earlier) { earlier < position and order[earlier] == each }
+    }
+
+    invariant every earlier in 0..position { found[order[earlier]] == earlier }
+
     if found[block] is not none { fail Problem.repeated(block) }
     found[block] = position
   }

@@ -22,7 +22,7 @@ pub spec fn is_innermost(regions: [Region], address: Int, found: Size?) -> Bool 
 }
 
 // True if `second` starts inside `first` and ends outside it.
-spec fn crosses(first: Region, second: Region) -> Bool {
+pub spec fn crosses(first: Region, second: Region) -> Bool {
   first.start < second.start < first.end < second.end
 }
 
@@ -53,6 +53,10 @@ pub fn Nesting.new(regions: [Region]) -> Nesting {
   claim if succeeds { result.regions == regions }
   claim fails == any first in regions {
     any second in regions { crosses(first, second) }
+  }
+
+  claim if fails Crossing { first, second } {
+    first < regions.size and second < regions.size and crosses(regions[first], regions[second])
   }
 
   order = opening_order(regions)
