@@ -6,19 +6,46 @@ import cli
 import io
 import system
 import ./check
-import ./encoding
+import ./encoding { encodes }
 import ./engine { Engine, Entry, Landing }
 import ./input
 import ./writer
 
-// A table is only saved once those very bytes have passed the check, for the function that was
-// read.
+// A table is only saved or listed once its very bytes have passed the check.
 claim before io.save(_, saved) {
-  any input.parse(_) returned code { check.verify(code, saved) returned _ }
+  any encoding.verify(entries, encoded) returned _ {
+    saved == encoded and is_checked(entries, saved)
+  }
 }
 
-claim before io.write_stdout(_) { check.verify returned _ }
+claim before io.write_stdout(printed) {
+  any encoding.verify(entries, encoded) returned _ {
+    printed == lines_for(entries) and is_checked(entries, encoded)
+  }
+}
+
 claim never uses files except [io.read, io.is_same_file, io.save]
+claim never uses Stdout except [cli.read, cli.report, io.write_stdout]
+
+// True if the bytes are just the writer's entries for the function that was read, and the Rust
+// lookup has given the right answer from them at every instruction.
+spec fn is_checked(entries: [Entry], encoded: [u8]) -> Bool {
+  encodes(encoded, entries) and any io.read(_, _) returned source {
+    any writer.write(code) returned written {
+      input.describes(source, code)
+        and written.entries == entries
+        and check.verify(code, encoded) returned _
+    }
+  }
+}
+
+// A line for each entry, in order, and nothing else.
+spec fn lines_for(entries: [Entry]) -> [u8] {
+  entries.flat_map(entry => {
+    range = "{entry.start}..{entry.start + entry.length}"
+    "{range} -> handler {entry.landing.handler}, depth {entry.landing.depth}\n".bytes
+  })
+}
 
 // Writes the table of error handlers for a function whose blocks have moved.
 data Options {
@@ -46,6 +73,8 @@ fn run(options: Options) {
 }
 
 fn listing(entries: [Entry]) -> Text {
+  claim result.bytes == lines_for(entries)
+
   entries.map(entry => "{entry.start}..{entry.end()} -> {describe(entry.landing)}\n").join("")
 }
 
