@@ -58,6 +58,27 @@ Options is cli.Cli { function as "FUNCTION", out as "-o --out TABLE" }
 type OutputIsInput {}
 
 fn run(options: Options) {
+  // It reads the file that was named, and saves only to --out, once it knows that's another file.
+  claim io.read.calls.size <= 1
+  claim before io.read(path, _) { path == options.function.path() }
+  claim before io.save(path, _) {
+    options.out is some(out)
+      and path == out.path()
+      and io.is_same_file(path, options.function.path()) returned false
+  }
+
+  // It only succeeds once it has listed the whole table, and saved that same one if it was asked
+  // to.
+  claim if succeeds {
+    any encoding.verify(entries, encoded) returned _ {
+      io.write_stdout.calls.size == 1
+        and any io.write_stdout(printed) returned _ { printed == lines_for(entries) }
+        and (options.out is none or io.save(_, encoded) returned _)
+    }
+  }
+
+  claim encoding.verify.calls.size <= 1
+
   if options.out is some(out) and io.is_same_file(out.path(), options.function.path()) {
     fail OutputIsInput {}
   }
@@ -88,6 +109,9 @@ fn report(exit_code: u8, message: Str) -> u8 {
 }
 
 fn main() -> u8 {
+  // Unless it only printed its help, it exits with 0 just when it has done all of its work.
+  claim every cli.read<Options>(_) returned options { (result == 0) == (run(options) returned _) }
+
   options = cli.read<Options>("range-table") catch e { return cli.report(e) }
   run(options) catch e {
     return match e {
