@@ -144,3 +144,20 @@ test "a missing input, or an output that can't be saved, is reported" {
   expect run_with(each("missing", "function -o missing/table")) == 2 and Stdout.out == ""
   expect Log.lines.any(line => line.contains("no such file or folder"))
 }
+
+test "a wrong argument is reported, and nothing is output" {
+  expect run_with(each("", "function extra", "function --out", "function --in table")) == 2
+  expect saved("table") == "earlier".bytes and Stdout.out == "" and Log.lines.size == 1
+}
+
+test "the table stays saved if the listing can't be written" {
+  Stdout.write_unbuffered.answer_next(:failed(:full))
+  expect run_with("function -o table") == 2
+  expect saved("table") == Engine.encode(cold_block_entries())
+}
+
+test "a full disk leaves the earlier table, and nothing is listed" {
+  Fs.free_bytes = 0
+  expect run_with("function -o table") == 2
+  expect saved("table") == "earlier".bytes and Stdout.out == ""
+}
