@@ -1,7 +1,7 @@
 // A function whose blocks have moved, and where an error at each of its instructions has to go.
 import ./engine { Address, Landing, Region }
 import ./layout { Layout }
-import ./nesting { Crossing, Nesting, crosses, is_innermost }
+import ./nesting { Crossing, Nesting, crosses, encloses, is_innermost }
 
 // Each case holds the index of the region that's at fault.
 pub type Problem = ends_outside(region: Size) | handler_outside(region: Size)
@@ -51,6 +51,35 @@ pub spec fn Code.is_right(self, address: Int, found: Landing?) -> Bool {
           and landing.depth == region.landing.depth
           and @layout.moves(region.landing.handler, landing.handler)
       }
+    }
+  }
+}
+
+// The rule leaves no choice, so a table that keeps it can't have a wrong answer.
+pub proof fn one_answer_is_right(code: Code, address: Int, found: Landing?, other: Landing?) {
+  require code.is_right(address, found), code.is_right(address, other)
+  claim found == other
+}
+
+// The harm that the rule has to prevent, for an instruction that has moved from `from` to `to`.
+pub proof fn errors_land_safely(code: Code, from: Int, to: Int, found: Landing?) {
+  require code.layout.moves(from, to), code.is_right(to, found)
+
+  // An error never escapes from protected code, and is never caught in unprotected code.
+  claim (found is none) == every region in code.nesting.regions { not encloses(region, from) }
+
+  // It never jumps out of the function.
+  claim if found is some(landing) { landing.handler < code.size() }
+
+  // It never skips a tighter region, or gets one region's handler with another's depth.
+  claim if found is some(landing) {
+    any taken in code.nesting.regions {
+      encloses(taken, from)
+        and code.layout.moves(taken.landing.handler, landing.handler)
+        and landing.depth == taken.landing.depth
+        and every other in code.nesting.regions {
+          if encloses(other, from) { taken.end - taken.start <= other.end - other.start }
+        }
     }
   }
 }

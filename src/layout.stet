@@ -73,10 +73,21 @@ pub spec fn Layout.moves(self, from: Int, to: Int) -> Bool {
 
 // No two instructions are moved to one address, and no instruction is moved to two.
 pub proof fn moves_one_to_one(layout: Layout, from: Int, to: Int, other_from: Int, other_to: Int) {
+  about layout.moves(from, to), layout.moves(other_from, other_to)
+
   require layout.moves(from, to), layout.moves(other_from, other_to)
+
   claim (from == other_from) == (to == other_to)
 
   prove layout.old_starts.is_sorted() and layout.new_starts.is_sorted()
+}
+
+// No instruction is lost, so a rule about every new address covers every old instruction.
+pub proof fn nothing_is_lost(layout: Layout, from: Address) {
+  require from < layout.size()
+  claim any to in 0..layout.size() { layout.moves(from, to) }
+
+  prove layout.moves(from, layout.new_address(from))
 }
 
 pub fn Layout.new_address(self, address: Address) -> Address {
