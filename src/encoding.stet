@@ -19,6 +19,7 @@ pub type Mismatch = size(expected: Int, found: Int) | entry(index: Size)
 
 pub fn verify(entries: [Entry], encoded: [u8]) {
   claim succeeds == encodes(encoded, entries)
+  claim never panics
 
   size = entries.size * entry_bytes
   if encoded.size != size { fail Mismatch.size(expected: size, found: encoded.size) }

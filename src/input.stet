@@ -87,6 +87,9 @@ pub fn parse(source: [u8]) -> Code {
     }
   }
 
+  claim never panics
+  claim terminates
+
   function = json.decode_strict<Function>(source) catch e { fail Invalid { message: "{e}" } }
   function.code() catch e {
     message = match e {

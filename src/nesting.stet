@@ -82,6 +82,9 @@ pub fn Nesting.new(regions: [Region]) -> Nesting {
       every first in regions { not crosses(first, regions[order[i]]) }
     }
 
+    // Each pass moves on, or opens a region, or closes one.
+    decreases (max_code_size - reached, order.size - opened, open.size)
+
     innermost = open.last()
     closes_at = if innermost is some(index) { regions[index].end } else { max_code_size }
     opens_at = if order.get(opened) is some(index) { regions[index].start } else { max_code_size }

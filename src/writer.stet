@@ -13,6 +13,9 @@ pub fn write(code: Code) -> Table {
   // No entry reaches past the end of the code.
   claim result.end() <= code.size()
 
+  claim never panics
+  claim terminates
+
   var built = Table.new(), start: Address = 0
   while start < code.size() {
     // The table is right for the code before `start`, and says nothing yet about the rest.
