@@ -36,7 +36,11 @@ pub fn Code.new(take layout: Layout, regions: [Region]) -> Code {
   Code { layout, nesting: Nesting(regions) }
 }
 
-pub fn Code.size(self) -> Address { @layout.size() }
+pub fn Code.size(self) -> Address {
+  claim result == @layout.sizes.sum()
+
+  @layout.size()
+}
 
 // The rule that every table has to keep. `found` is right for the instruction that's now at
 // `address` if it has the depth of the innermost region that enclosed that instruction before the

@@ -13,7 +13,11 @@ pub data Landing { handler: u32, depth: u16 }
 pub data Entry { start: u32, length: u16, landing: Landing }
 
 // The address just past the entry.
-pub fn Entry.end(self) -> Int { Int(@start) + @length }
+pub fn Entry.end(self) -> Int {
+  claim result == @start + @length
+
+  Int(@start) + @length
+}
 
 // A protected stretch of code, from `start` up to but not including `end`.
 pub data Region { start: u32, end: u32, landing: Landing }

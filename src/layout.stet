@@ -25,6 +25,7 @@ pub type Layout {
     @new_starts[position + 1] == @new_starts[position] + @sizes[block]
   }
   claim @old_starts[@sizes.size] == @new_starts[@sizes.size]
+  claim @old_starts[@sizes.size] == @sizes.sum()
 
 pub spec fn is_repeated(order: [Size], block: Int) -> Bool {
   any second in 0..order.size {
@@ -35,7 +36,6 @@ pub spec fn is_repeated(order: [Size], block: Int) -> Bool {
 pub fn Layout.new(sizes: [Address], order: [Size]) -> Layout {
   require every block in order { block < sizes.size }
   claim if succeeds { result.sizes == sizes and result.order == order }
-  claim if succeeds { result.size() == sizes.sum() }
 
   // It's only refused for a fault that it has.
   claim if fails Problem.too_large { sizes.sum() > 4_294_967_295 }
@@ -60,7 +60,11 @@ pub fn Layout.new(sizes: [Address], order: [Size]) -> Layout {
 }
 
 // How many instructions the function has.
-pub fn Layout.size(self) -> Address { @old_starts[@sizes.size] }
+pub fn Layout.size(self) -> Address {
+  claim result == @sizes.sum()
+
+  @old_starts[@sizes.size]
+}
 
 // True if the instruction that was at `from` is now at `to`, since both are the same distance into
 // the same block.

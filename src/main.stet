@@ -111,6 +111,9 @@ fn report(exit_code: u8, message: Str) -> u8 {
 fn main() -> u8 {
   // Unless it only printed its help, it exits with 0 just when it has done all of its work.
   claim every cli.read<Options>(_) returned options { (result == 0) == (run(options) returned _) }
+  claim cli.read<Options> called
+  claim if input.parse failed _ { result == 1 }
+  claim if check.verify failed _ or encoding.verify failed _ { result == 3 }
 
   options = cli.read<Options>("range-table") catch e { return cli.report(e) }
   run(options) catch e {
