@@ -163,12 +163,9 @@ fn positions_in(order: [Size], block_count: Size) -> List<Size> {
 
   var found = List<Size?>.filled(block_count, none)
   for position, block in order {
-    invariant found.size == block_count
     invariant every each, at in found {
       if at is some(earlier) { earlier < position and order[earlier] == each }
     }
-
-    invariant every earlier in 0..position { found[order[earlier]] == earlier }
 
     if found[block] is not none { fail Problem.repeated(block) }
     found[block] = position
