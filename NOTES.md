@@ -15,6 +15,10 @@
 3. Two ranges are merged only when both their handler and their saved stack depth agree.
 4. A range that's too long for its field is split, and no instruction falls between the pieces.
 5. No table is output until the old Rust lookup has given the right answer at every instruction.
+6. The saved table has the writer's entries and no other byte, and the listing shows just those
+   entries.
+7. The table is for just the blocks, regions and order that the input lists. Every valid input is
+   accepted, and a refusal names a fault that the input has.
 
 ## Other rules
 - An empty block or an empty region is allowed, and gets no entry.

@@ -29,7 +29,7 @@ address counts instructions from 0, and a range leaves out its end.
 | `order` | Every block's name, once, in the new order. |
 
 It exits with 1 if the input is invalid, 2 for a wrong argument or a file that can't be read or
-written, and 3 if the table fails its check.
+written, and 3 if the table fails a check.
 
 The engine's lookup scans the table from the top, so the check's time grows with instructions times
 entries. A million instructions with 14,000 entries take about 4 seconds, and ten times both would
@@ -37,21 +37,48 @@ take a hundred times as long. The largest function takes half a minute with two 
 take many hours if all of it were protected.
 
 ## What's proved
-These hold for any blocks, regions and order that the command accepts, whenever it finishes.
+**From the input to the function**
+- The blocks, the order and the regions that the command works on are just the ones that the JSON
+  lists, with the same numbers and at the same indexes.
+- JSON of the form above is accepted if it keeps the rules in that table and each region and handler
+  is inside the code. Any other is refused. When a region is found to end outside the code, to have
+  its handler there or to cross another, the index that's found is of a region that does.
+- Reading a function and working out its entries always end, and never crash while memory lasts.
+
+**From the function to the entries**
 - At every protected instruction, the first matching entry has the depth of the innermost region
   that enclosed it, and the new address of that region's handler. No entry matches an unprotected
   instruction. So splitting leaves no gap, and merging never mixes handlers or depths.
+- That rule allows one answer at each instruction. It never lets an error escape from protected
+  code, skip a tighter region or jump out of the function.
 - The entries are in order of address, and none is empty, overlaps another or passes the end of the
   code. Neighbors with the same handler and depth are merged, unless the first is full.
-- The move keeps each block whole, and no two instructions get the same address.
-- Regions that cross are never accepted, and regions are only refused as crossing if two of them do.
-- The bytes that are saved are ones for which the Rust lookup gave the right answer at every
-  instruction, and nothing is listed until that check has passed.
+- The move keeps each block whole, loses no instruction, and gives no two the same address.
 
-## What's checked at run time, or only tested
-- Nothing is proved about the Rust code. Its encoding and its lookup are checked together on every
-  run, as above, and the byte format is tested.
-- Reading the JSON, matching names to blocks, the other refusals, the listing and the exit codes
-  are only tested.
-- The tests also compare the tables with two plain models, and with the old writer's when no block
-  moves.
+**From the entries to the output**
+- Nothing is saved or listed until the encoded table has passed both of the checks below, for the
+  function in the file that was named.
+- The bytes that are saved are the ones that were checked. The listing has a line for each entry in
+  those bytes, in order and with its numbers, and nothing else.
+- It only saves to `--out`, and only after the system has said that this isn't the input.
+- Apart from `--help`, it exits with 0 only if it has listed the table, and saved it if it was asked
+  to. It exits with 1 if the input is refused, and with 3 if a check fails.
+
+The proofs rely on Stet's library, including its JSON reader, to do what it claims. They stop at the
+calls to Rust and to the system.
+
+## What's checked on every run
+Nothing is proved about the Rust code, so its work is checked each time.
+- Its lookup has to give the right answer from the encoded table at every instruction.
+- The encoded table has to be exactly the entries, 12 bytes for each, with no byte to spare. This
+  check reads the format by itself, so a change to the format has to be made in src/encoding.stet
+  too.
+
+## What's only tested
+- The names of the JSON's fields, the wording of each refusal, and which block a refusal names.
+- Exit code 2, and that `--out` is replaced whole or not at all when the program is killed, the
+  power or the disk fails, or two runs overlap.
+- That the Rust code passes the checks, and that its lookup takes the first of several matches.
+- The tests also compare the saved bytes and the listing with two plain models, on generated
+  functions and on a table of over 65,536 entries, and compare the lookup's answers with those from
+  the old writer's table when no block moves.
