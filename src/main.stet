@@ -109,6 +109,14 @@ fn report(exit_code: u8, message: Str) -> u8 {
 }
 
 fn main() -> u8 {
+  // All of its work is one run, with the user's own options, so run's claims cover the program.
+  claim never uses files except [run]
+  claim never uses Stdout except [cli.read, cli.report, run]
+  claim run.calls.size <= 1
+  claim before run(given) {
+    any cli.read<Options>(_) returned options { identical(options, given) }
+  }
+
   // Unless it only printed its help, it exits with 0 just when it has done all of its work.
   claim every cli.read<Options>(_) returned options { (result == 0) == (run(options) returned _) }
   claim cli.read<Options> called
