@@ -35,3 +35,14 @@ cmp table earlier
 ln -s largest.json link
 expect_exit 2 largest.json --out link
 grep -qF 'would overwrite the input' err
+
+# The listing would follow the table, and the engine would read its text as more entries.
+cat > small.json <<'JSON'
+{
+  "blocks": [{"name": "body", "size": 2}],
+  "regions": [{"start": 0, "end": 1, "handler": 1, "depth": 0}],
+  "order": ["body"]
+}
+JSON
+expect_exit 2 small.json --out /dev/stdout
+test ! -s out
