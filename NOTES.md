@@ -26,5 +26,5 @@
 - A long range is split into entries of 65,535 instructions, and then one for what's left.
 - A function with nothing protected has an empty table, which is saved as an empty file.
 - A JSON field that's unknown, repeated or missing is refused.
-- `--out` replaces its file whole or not at all, and may not be the input. The table is saved before
-  it's listed, so it stays saved if the listing can't be written.
+- `--out` replaces its file whole or not at all, except that a path in /dev is written directly. The
+  table is saved before it's listed, so it stays saved if the listing can't be written.

@@ -17,7 +17,9 @@ Building needs `cargo` and a C compiler. The program needs the folder main.forei
     13..16 -> handler 11, depth 2
 
 Each line is an entry, in new addresses. `--out` saves the encoded table, whose format is in
-engine/src/lib.rs. Without it, the table is only checked and listed.
+engine/src/lib.rs. Without it, the table is only checked and listed. The table needs a file to
+itself, so `--out` may not be the input, or where the listing or the messages go, unless that's
+/dev/null.
 
 The input is a JSON object with three fields, as in [that example](examples/cold_block.json). An
 address counts instructions from 0, and a range leaves out its end.
@@ -60,7 +62,8 @@ take many hours if all of it were protected.
   function in the file that was named.
 - The bytes that are saved are the ones that were checked. The listing has a line for each entry in
   those bytes, in order and with its numbers, and nothing else.
-- It only saves to `--out`, and only after the system has said that this isn't the input.
+- It only saves to `--out`, and only after the system has said that this isn't the input, and that
+  it's either /dev/null or neither standard output nor standard error.
 - Apart from `--help`, it exits with 0 only if it has listed the table, and saved it if it was asked
   to. It exits with 1 if the input is refused, and with 3 if a check fails.
 

@@ -55,16 +55,40 @@ data Options {
 
 Options is cli.Cli { function as "FUNCTION", out as "-o --out TABLE" }
 
-type OutputIsInput {}
+// What else --out is being used for.
+table Clash | message: Str {
+  input     | "the table would overwrite the input"
+  stream    | "--out is where the listing or the messages go"
+}
+
+fn null_device() -> Path { "/dev/null" }
+fn standard_output() -> Path { "/dev/stdout" }
+fn standard_error() -> Path { "/dev/stderr" }
+
+// The table has no header or count, so the engine would read any text in its file as more entries.
+fn refuse_shared_file(out: Path, function: Path) {
+  claim if succeeds {
+    io.is_same_file(out, function) returned false
+      and (io.is_same_file(out, null_device()) returned true
+        or (io.is_same_file(out, standard_output()) returned false
+          and io.is_same_file(out, standard_error()) returned false))
+  }
+
+  if io.is_same_file(out, function) { fail Clash.input }
+  if io.is_same_file(out, null_device()) { return }  // It keeps nothing, so it can be shared.
+  if io.is_same_file(out, standard_output()) or io.is_same_file(out, standard_error()) {
+    fail Clash.stream
+  }
+}
 
 fn run(options: Options) {
-  // It reads the file that was named, and saves only to --out, once it knows that's another file.
+  // It reads the file that was named, and saves only to --out, once it knows that isn't shared.
   claim io.read.calls.size <= 1
   claim before io.read(path, _) { path == options.function.path() }
   claim before io.save(path, _) {
     options.out is some(out)
       and path == out.path()
-      and io.is_same_file(path, options.function.path()) returned false
+      and refuse_shared_file(path, options.function.path()) returned _
   }
 
   // It only succeeds once it has listed the whole table, and saved that same one if it was asked
@@ -79,9 +103,7 @@ fn run(options: Options) {
 
   claim encoding.verify.calls.size <= 1
 
-  if options.out is some(out) and io.is_same_file(out.path(), options.function.path()) {
-    fail OutputIsInput {}
-  }
+  if options.out is some(out) { refuse_shared_file(out.path(), options.function.path()) }
 
   code = input.parse(io.read(options.function.path()))
   entries = writer.write(code).entries
@@ -127,7 +149,7 @@ fn main() -> u8 {
   run(options) catch e {
     return match e {
       input.Invalid { message } => report(1, message)
-      OutputIsInput(_) => report(2, "the table would overwrite the input")
+      Clash(clash) => report(2, clash.message)
       io.Error(reason) => report(2, "{reason}")
       check.Mismatch { address, expected, found } => report(
         3,
