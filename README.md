@@ -65,7 +65,8 @@ take many hours if all of it were protected.
 - It only saves to `--out`, and only after the system has said that this isn't the input, and that
   it's either /dev/null or neither standard output nor standard error.
 - Apart from `--help`, it exits with 0 only if it has listed the table, and saved it if it was asked
-  to. It exits with 1 if the input is refused, and with 3 if a check fails.
+  to. It exits with 1 just when the input is refused, and with 3 just when a check fails. A check
+  only fails if the Rust code gave a wrong answer or the wrong bytes.
 
 The proofs rely on Stet's library, including its JSON reader, to do what it claims. They stop at the
 calls to Rust and to the system.

@@ -18,6 +18,13 @@ pub fn verify(code: Code, encoded: [u8]) {
     }
   }
 
+  // It only fails for a wrong answer that the lookup really gave.
+  claim if fails {
+    any Engine.look_up(searched, first, _) returned answers {
+      searched == encoded and has_wrong_answer(code, first, answers)
+    }
+  }
+
   var start: Address = 0
   while start < code.size() {
     end = min(start + batch_size, code.size())
@@ -30,12 +37,20 @@ spec fn has_right_answer(code: Code, start: Int, answers: [Landing?], address: I
   0 <= address - start < answers.size and code.is_right(address, answers[address - start])
 }
 
+spec fn has_wrong_answer(code: Code, start: Int, answers: [Landing?]) -> Bool {
+  any offset, found in answers {
+    start + offset < code.size() and not code.is_right(start + offset, found)
+  }
+}
+
 // `answers` has the lookup's answer for each address from `start`.
 fn compare(code: Code, start: Address, answers: [Landing?]) {
   proved require start < code.size() and start + answers.size <= code.size()
   claim if succeeds {
     every address in start..start + answers.size { has_right_answer(code, start, answers, address) }
   }
+
+  claim if fails { has_wrong_answer(code, start, answers) }
 
   var run = code.run_from(start)
   for offset, found in answers {

@@ -84,7 +84,10 @@ fn refuse_shared_file(out: Path, function: Path) {
 fn run(options: Options) {
   // It reads the file that was named, and saves only to --out, once it knows that isn't shared.
   claim io.read.calls.size <= 1
-  claim before io.read(path, _) { path == options.function.path() }
+  claim before io.read(path, max_bytes) {
+    path == options.function.path() and max_bytes == system.no_limit
+  }
+
   claim before io.save(path, _) {
     options.out is some(out)
       and path == out.path()
@@ -142,8 +145,13 @@ fn main() -> u8 {
   // Unless it only printed its help, it exits with 0 just when it has done all of its work.
   claim every cli.read<Options>(_) returned options { (result == 0) == (run(options) returned _) }
   claim cli.read<Options> called
-  claim if input.parse failed _ { result == 1 }
-  claim if check.verify failed _ or encoding.verify failed _ { result == 3 }
+
+  // Once it has its options, it exits with 1 just when the reader refuses the input, and with 3
+  // just when a check fails.
+  claim if cli.read<Options> returned _ {
+    (result == 1) == (input.parse failed _)
+      and (result == 3) == (check.verify failed _ or encoding.verify failed _)
+  }
 
   options = cli.read<Options>("range-table") catch e { return cli.report(e) }
   run(options) catch e {
