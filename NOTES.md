@@ -4,9 +4,17 @@
 - **What is the engine's table format?** The spec calls it private and gives no widths. We chose
   32-bit addresses, a 16-bit length and a 16-bit stack depth.
 - **Which is the inner of two regions with the same range?** We take the one that's listed first,
-  as a first-match table would.
+  as a first-match table would, and as the old writer does. If the engine lists the outer one first,
+  errors there skip the inner handler, and no check can tell. The alternatives are to take the last
+  or the one with the greater depth, or to refuse such a pair.
 - **Does a block change size when it moves?** We assume not. If the engine adds a jump to a block
   that used to fall through, that jump has to be counted in the block's size, and in the regions.
+- **Does every lookup in the check have to search the whole table?** We assume so, since that's what
+  the engine will do. But 2 million instructions with 100,000 entries then take about a minute, and
+  so do 100 million in one region. Giving the lookup only the nearby entries would be far quicker,
+  but it would no longer be run on the table as it's saved.
+- **May a handler be inside its own region?** We allow it, so an error in that handler goes back to
+  its start, and could loop forever. The alternative is to refuse it.
 
 ## Rules that must always hold
 1. An error at any instruction reaches the innermost handler that enclosed it before the blocks
@@ -22,7 +30,7 @@
 
 ## Other rules
 - An empty block or an empty region is allowed, and gets no entry.
-- A handler may be any instruction, even one in the middle of a block or inside its own region.
+- A handler may be any instruction, even one in the middle of a block.
 - A long range is split into entries of 65,535 instructions, and then one for what's left.
 - A function with nothing protected has an empty table, which is saved as an empty file.
 - A JSON field that's unknown, repeated or missing is refused.

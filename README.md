@@ -31,7 +31,8 @@ address counts instructions from 0, and a range leaves out its end.
 | `order` | Every block's name, once, in the new order. |
 
 It exits with 1 if the input is invalid, 2 for a wrong argument or a file that can't be read or
-written, and 3 if the table fails a check.
+written, and 3 if the table fails a check. If the Rust code crashes, it exits with 101 and outputs no
+table.
 
 The engine's lookup scans the table from the top, so the check's time grows with instructions times
 entries. A million instructions with 14,000 entries take about 4 seconds, and ten times both would
@@ -79,9 +80,12 @@ Nothing is proved about the Rust code, so its work is checked each time.
   too.
 
 ## What's only tested
-- The names of the JSON's fields, the wording of each refusal, and which block a refusal names.
+- The form of the JSON, which the proofs take as given: its fields' names, the range of each number,
+  and that a region can't end before it starts.
+- The wording of each refusal, and which block a refusal names.
 - Exit code 2, and that `--out` is replaced whole or not at all when the program is killed, the
   power or the disk fails, or two runs overlap.
+- That the table, the listing and the messages each arrive by themselves, in real files and pipes.
 - That the Rust code passes the checks, and that its lookup takes the first of several matches.
 - The tests also compare the saved bytes and the listing with two plain models, on generated
   functions and on a table of over 65,536 entries, and compare the lookup's answers with those from
