@@ -1,38 +1,38 @@
 # Notes
 
 ## Open questions about the spec
-- **What is the engine's table format?** The spec calls it private and gives no widths. We chose
-  32-bit addresses, a 16-bit length and a 16-bit stack depth.
-- **Which is the inner of two regions with the same range?** We take the one that's listed first,
-  as a first-match table would, and as the old writer does. If the engine lists the outer one first,
-  errors there skip the inner handler, and no check can tell. The alternatives are to take the last
-  or the one with the greater depth, or to refuse such a pair.
-- **Does a block change size when it moves?** We assume not. If the engine adds a jump to a block
-  that used to fall through, that jump has to be counted in the block's size, and in the regions.
-- **Does every lookup in the check have to search the whole table?** We assume so, since that's what
-  the engine will do. But 2 million instructions with 100,000 entries then take about a minute, and
-  so do 100 million in one region. Giving the lookup only the nearby entries would be far quicker,
-  but it would no longer be run on the table as it's saved.
-- **May a handler be inside its own region?** We allow it, so an error in that handler goes back to
-  its start, and could loop forever. The alternative is to refuse it.
+None.
 
 ## Rules that must always hold
-1. An error at any instruction reaches the innermost handler that enclosed it before the blocks
-   moved, at that handler's new address and with its saved stack depth.
+1. An error at any instruction that's kept reaches the innermost handler that enclosed it before the
+   blocks moved, at that handler's final address and with its saved stack depth. An added jump is
+   protected exactly as the instruction before it.
 2. An error at an unprotected instruction reaches no handler.
 3. Two ranges are merged only when both their handler and their saved stack depth agree.
 4. A range that's too long for its field is split, and no instruction falls between the pieces.
-5. No table is output until the old Rust lookup has given the right answer at every instruction.
+5. No table or layout is output until the old Rust lookup has given the right answer at every final
+   instruction, added jumps included. Each lookup searches the whole table, as it's saved.
 6. The saved table has the writer's entries and no other byte, and the listing shows just those
-   entries.
+   entries. With `--layout`, it first shows just the code that the table was checked for.
 7. The table is for just the blocks, regions and order that the input lists. Every valid input is
    accepted, and a refusal names a fault that the input has.
+8. Every block that falls or jumps still goes on to its own target, by running into it or by a jump.
+9. A falling block gains a jump just when its follower isn't its target. A jumping block loses its
+   jump just when its follower is its target and the jump isn't the handler of any listed region,
+   even an empty one. No other instruction is added or lost.
 
 ## Other rules
-- An empty block or an empty region is allowed, and gets no entry.
-- A handler may be any instruction, even one in the middle of a block.
+- The table's format stands: 32-bit addresses, a 16-bit length and a 16-bit stack depth.
+- Of two regions with the same range, the one that's listed first is the inner.
+- A handler may be any instruction, even one in the middle of a block or inside its own region.
+- An empty block or an empty region is allowed, and gets no entry. But an empty block can't fall,
+  jump or be a target.
+- A block's follower is the next one in the new order whose size in the input isn't 0. A block that
+  shrinks to nothing still counts, and a jump to it goes to where it now sits.
+- The input's sizes and the final code each have to fit in 4,294,967,295 instructions.
 - A long range is split into entries of 65,535 instructions, and then one for what's left.
 - A function with nothing protected has an empty table, which is saved as an empty file.
-- A JSON field that's unknown, repeated or missing is refused.
+- A JSON field that's unknown, repeated or null is refused. So is a missing one, except for `falls`
+  and `jumps_to`.
 - `--out` replaces its file whole or not at all, except that a path in /dev is written directly. The
   table is saved before it's listed, so it stays saved if the listing can't be written.
