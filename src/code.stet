@@ -1,6 +1,6 @@
 // A function whose blocks have moved, and where an error at each of its instructions has to go.
 import ./engine { Address, Landing, Region }
-import ./layout { Layout }
+import ./layout { Layout, total_size }
 import ./nesting { Crossing, Nesting, crosses, encloses, is_innermost }
 
 // Each case holds the index of the region that's at fault.
@@ -37,7 +37,7 @@ pub fn Code.new(take layout: Layout, regions: [Region]) -> Code {
 }
 
 pub fn Code.size(self) -> Address {
-  claim result == @layout.sizes.sum()
+  claim result == total_size(@layout.blocks)
 
   @layout.size()
 }

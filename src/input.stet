@@ -2,13 +2,13 @@
 import json { Json }
 import ./code { Code }
 import ./engine { Address, Landing, Region, max_code_size }
-import ./layout { Layout }
+import ./layout { Block, Layout }
 import ./nesting
 
 pub data Invalid { message: Text }
 
-data Function is Json { blocks: List<Block>, regions: List<ListedRegion>, order: List<Text> }
-data Block is Json { name: Text, size: Address }
+data Function is Json { blocks: List<ListedBlock>, regions: List<ListedRegion>, order: List<Text> }
+data ListedBlock is Json { name: Text, size: Address }
 
 data ListedRegion is Json { start: u32, end: u32, handler: u32, depth: u16 }
   where start <= end, "ends before it starts"
@@ -19,9 +19,11 @@ spec fn says(source: [u8], function: Function) -> Bool {
 }
 
 spec fn has_blocks_of(layout: Layout, function: Function) -> Bool {
-  layout.sizes.size == function.blocks.size
+  layout.blocks.size == function.blocks.size
     and layout.order.size == function.order.size
-    and every index, block in function.blocks { layout.sizes[index] == block.size }
+    and every index, block in function.blocks {
+      layout.blocks[index].name == block.name and layout.blocks[index].size == block.size
+    }
     and every position, name in function.order {
       function.blocks.get(layout.order[position]) is some(block) and block.name == name
     }
@@ -152,7 +154,8 @@ fn Function.layout(self) -> Layout {
 
   order = @order.map(name => indexes.get(name)
     else fail Invalid { message: "the order has {json.quote(name)}, which isn't a block" })
-  Layout(@blocks.map(block => block.size), order) catch problem {
+  blocks = @blocks.map(listed => Block { name: listed.name, size: listed.size })
+  Layout(blocks, order) catch problem {
     message = match problem {
       :too_large => "the code has more than {max_code_size.with_commas()} instructions"
       :repeated(block) => "the order has {json.quote(@blocks[block].name)} twice"

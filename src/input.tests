@@ -19,7 +19,8 @@ fn refusal(part: Str, replacement: Str) -> Text {
 
 test "it reads the blocks, the regions and the order" {
   read = parse(sample)
-  expect read.layout.sizes == [4, 2] and read.layout.order == [1, 0]
+  expect read.layout.blocks == [Block { name: "a", size: 4 }, Block { name: "b", size: 2 }]
+  expect read.layout.order == [1, 0]
   expect read.nesting.regions == [
     Region { start: 0, end: 3, landing: Landing { handler: 5, depth: 7 } },
     Region { start: 1, end: 2, landing: Landing { handler: 4, depth: 8 } },
@@ -150,7 +151,7 @@ test "names are refused only for a fault that they have, and otherwise accepted"
   order: Names,
 ) {
   expect_true_verdict(Function {
-    blocks: blocks.map(name => Block { name: similar_names[name], size: name }),
+    blocks: blocks.map(name => ListedBlock { name: similar_names[name], size: name }),
     regions: [],
     order: order.map(name => similar_names[name]),
   })
@@ -166,7 +167,7 @@ test "each list of three small regions is accepted, or refused with the right in
 
   choices.push(ListedRegion { start: 0, end: 1, handler: 4, depth: 0 })
   choices.push(ListedRegion { start: 1, end: 1, handler: 4, depth: 0 })
-  blocks: List<Block> = [Block { name: "a", size: 4 }]
+  blocks: List<ListedBlock> = [ListedBlock { name: "a", size: 4 }]
   for first in choices {
     for second in choices {
       for third in choices {

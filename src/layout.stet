@@ -2,30 +2,34 @@
 import ./engine { Address, max_code_size }
 
 // A block is known by its index in the old order.
+pub data Block { name: Text, size: Address }
+
 pub type Problem = too_large | repeated(block: Size) | left_out(block: Size)
 
-// `sizes` has each block's size in the old order, and `order` has their indexes in the new one.
+// `blocks` is in the old order, and `order` has their indexes in the new one.
 // Each list of starts ends with the size of the whole function.
 pub type Layout {
-  pub readonly sizes: List<Address>,
+  pub readonly blocks: List<Block>,
   pub readonly order: List<Size>,
   pub readonly old_starts: List<Address>,
   pub readonly new_starts: List<Address>,
   positions: List<Size>,  // Each block's index in `order`.
 }
   // Every block is placed exactly once.
-  claim @order.size == @sizes.size and @positions.size == @sizes.size
+  claim @order.size == @blocks.size and @positions.size == @blocks.size
   claim every position, block in @order { @positions.get(block) == position }
   claim every block, position in @positions { @order.get(position) == block }
   // In each order, the blocks follow one another from address 0, and keep their sizes.
-  claim @old_starts.size == @sizes.size + 1 and @new_starts.size == @sizes.size + 1
+  claim @old_starts.size == @blocks.size + 1 and @new_starts.size == @blocks.size + 1
   claim @old_starts[0] == 0 and @new_starts[0] == 0
-  claim every block, size in @sizes { @old_starts[block + 1] == @old_starts[block] + size }
+  claim every index, block in @blocks { @old_starts[index + 1] == @old_starts[index] + block.size }
   claim every position, block in @order {
-    @new_starts[position + 1] == @new_starts[position] + @sizes[block]
+    @new_starts[position + 1] == @new_starts[position] + @blocks[block].size
   }
-  claim @old_starts[@sizes.size] == @new_starts[@sizes.size]
-  claim @old_starts[@sizes.size] == @sizes.sum()
+  claim @old_starts[@blocks.size] == @new_starts[@blocks.size]
+  claim @old_starts[@blocks.size] == total_size(@blocks)
+
+pub spec fn total_size(blocks: [Block]) -> Int { blocks.sum(block => block.size) }
 
 pub spec fn is_repeated(order: [Size], block: Int) -> Bool {
   any second in 0..order.size {
@@ -33,15 +37,16 @@ pub spec fn is_repeated(order: [Size], block: Int) -> Bool {
   }
 }
 
-pub fn Layout.new(sizes: [Address], order: [Size]) -> Layout {
-  require every block in order { block < sizes.size }
-  claim if succeeds { result.sizes == sizes and result.order == order }
+pub fn Layout.new(take blocks: List<Block>, order: [Size]) -> Layout {
+  require every block in order { block < blocks.size }
+  claim if succeeds { result.blocks == old blocks and result.order == order }
 
   // It's only refused for a fault that it has.
-  claim if fails Problem.too_large { sizes.sum() > 4_294_967_295 }
+  claim if fails Problem.too_large { total_size(old blocks) > 4_294_967_295 }
   claim if fails Problem.repeated(block) { is_repeated(order, block) }
-  claim if fails Problem.left_out(block) { block < sizes.size and not order.has(block) }
+  claim if fails Problem.left_out(block) { block < old blocks.size and not order.has(block) }
 
+  sizes = blocks.map(block => block.size)
   positions = positions_in(order, sizes.size)
   old_starts = starts_of(sizes)
 
@@ -56,14 +61,14 @@ pub fn Layout.new(sizes: [Address], order: [Size]) -> Layout {
   proof permutation_size(order, range_list(0, sizes.size))
   proof permutation_sum(order, range_list(0, sizes.size), block => sizes.get(block) else 0)
   new_starts = starts_of(order.map(block => sizes[block]))
-  Layout { sizes, order, old_starts, new_starts, positions }
+  Layout { blocks, order, old_starts, new_starts, positions }
 }
 
 // How many instructions the function has.
 pub fn Layout.size(self) -> Address {
-  claim result == @sizes.sum()
+  claim result == total_size(@blocks)
 
-  @old_starts[@sizes.size]
+  @old_starts[@blocks.size]
 }
 
 // True if the instruction that was at `from` is now at `to`, since both are the same distance into
@@ -71,7 +76,7 @@ pub fn Layout.size(self) -> Address {
 pub spec fn Layout.moves(self, from: Int, to: Int) -> Bool {
   any position, block in @order {
     offset = to - @new_starts[position]
-    0 <= offset < @sizes[block] and from == @old_starts[block] + offset
+    0 <= offset < @blocks[block].size and from == @old_starts[block] + offset
   }
 }
 

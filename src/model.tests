@@ -3,8 +3,8 @@
 import json
 import random
 import ./code { Code }
-import ./engine { Entry, Landing, Region }
-import ./layout { Layout }
+import ./engine { Address, Entry, Landing, Region }
+import ./layout { Block, Layout }
 
 // There are few handlers and depths, so that different regions often share them.
 pub type Few = u8 where it < 3
@@ -71,9 +71,14 @@ pub fn Model.landings(self, order: [Size]) -> List<Landing?> {
   }))
 }
 
+// A layout of blocks that have these sizes, for tests in which nothing else about them matters.
+pub fn plain_layout(sizes: [Address], order: [Size]) -> Layout {
+  Layout(List.filled_by(sizes.size, index => Block { name: "b{index}", size: sizes[index] }), order)
+}
+
 // The same function, as the real program takes it.
 pub fn Model.code(self, order: [Size]) -> Code {
-  Code(Layout(@blocks.map(block => block.size), order), @regions)
+  Code(plain_layout(@blocks.map(block => block.size), order), @regions)
 }
 
 // The same function as a user would write it, with each instruction stretched into `scale` of them.
