@@ -1,41 +1,48 @@
-// range-table FUNCTION [--out TABLE]
+// range-table FUNCTION [--out TABLE] [--layout]
 //
 // Writes the handler table for a function whose blocks have moved, checks it through the engine's
 // own lookup, and lists its entries.
 import cli
 import io
+import json
 import system
 import ./check
+import ./code { Code }
 import ./encoding { encodes }
 import ./engine { Engine, Entry, Landing }
 import ./input
+import ./layout { Layout }
 import ./writer
 
 // A table is only saved or listed once its very bytes have passed the check.
 claim before io.save(_, saved) {
   any encoding.verify(entries, encoded) returned _ {
-    saved == encoded and is_checked(entries, saved)
+    saved == encoded and any writer.write(code) returned _ { is_checked(code, entries, saved) }
   }
 }
 
 claim before io.write_stdout(printed) {
   any encoding.verify(entries, encoded) returned _ {
-    printed == lines_for(entries) and is_checked(entries, encoded)
+    any writer.write(code) returned _ {
+      is_checked(code, entries, encoded)
+        and (printed == lines_for(entries)
+          or printed == layout_lines_for(code.layout) + lines_for(entries))
+    }
   }
 }
 
 claim never uses files except [io.read, io.is_same_file, io.save]
 claim never uses Stdout except [cli.read, cli.report, io.write_stdout]
 
-// True if the bytes are just the writer's entries for the function that was read, and the Rust
-// lookup has given the right answer from them at every instruction.
-spec fn is_checked(entries: [Entry], encoded: [u8]) -> Bool {
+// True if the code is the function that was read, the bytes are just the writer's entries for it,
+// and the Rust lookup has given the right answer from them at every instruction.
+spec fn is_checked(code: Code, entries: [Entry], encoded: [u8]) -> Bool {
   encodes(encoded, entries) and any io.read(_, _) returned source {
-    any writer.write(code) returned written {
-      input.describes(source, code)
-        and written.entries == entries
-        and check.verify(code, encoded) returned _
-    }
+    input.describes(source, code)
+      and check.verify(code, encoded) returned _
+      and any writer.write(given) returned written {
+        identical(given, code) and written.entries == entries
+      }
   }
 }
 
@@ -47,10 +54,19 @@ spec fn lines_for(entries: [Entry]) -> [u8] {
   })
 }
 
+// A line for each block, in the new order, and nothing else.
+spec fn layout_lines_for(layout: Layout) -> [u8] {
+  range_list(0, layout.order.size).flat_map(position => {
+    name = json.quote(layout.blocks[layout.order[position]].name)
+    "block {name} {layout.new_starts[position]}..{layout.new_starts[position + 1]}\n".bytes
+  })
+}
+
 // Writes the table of error handlers for a function whose blocks have moved.
 data Options {
   function: cli.File,  // the blocks, the regions and the new order, in JSON
   out: cli.File?,      // save the encoded table here, as well as listing it
+  layout: Bool,        // list where each block now is, before the entries
 }
 
 Options is cli.Cli { function as "FUNCTION", out as "-o --out TABLE" }
@@ -99,7 +115,17 @@ fn run(options: Options) {
   claim if succeeds {
     any encoding.verify(entries, encoded) returned _ {
       io.write_stdout.calls.size == 1
-        and any io.write_stdout(printed) returned _ { printed == lines_for(entries) }
+        and any io.write_stdout(printed) returned _ {
+          any check.verify(code, checked) returned _ {
+            checked == encoded
+              and printed
+                == if options.layout {
+                  layout_lines_for(code.layout) + lines_for(entries)
+                } else {
+                  lines_for(entries)
+                }
+          }
+        }
         and (options.out is none or io.save(_, encoded) returned _)
     }
   }
@@ -115,7 +141,22 @@ fn run(options: Options) {
   encoding.verify(entries, encoded)
 
   if options.out is some(out) { io.save(out.path(), encoded) }
-  io.write_stdout(listing(entries))
+  io.write_stdout(
+    if options.layout { layout_listing(code.layout) + listing(entries) } else { listing(entries) }
+  )
+}
+
+fn layout_listing(layout: Layout) -> Text {
+  claim result.bytes == layout_lines_for(layout)
+
+  List.filled_by(layout.order.size, position => block_line(layout, position)).join("")
+}
+
+fn block_line(layout: Layout, position: Size) -> Text {
+  proved require position < layout.order.size
+
+  name = json.quote(layout.blocks[layout.order[position]].name)
+  "block {name} {layout.new_starts[position]}..{layout.new_starts[position + 1]}\n"
 }
 
 fn listing(entries: [Entry]) -> Text {

@@ -35,6 +35,42 @@ test "it lists the table, and saves nothing unless it's asked to" {
     """
 }
 
+test "--layout lists the blocks first, and changes neither the entries nor the saved table" {
+  expect run_with("function -o plain") == 0
+  entries = replace(edit Stdout.out, [])
+  expect run_with("function --layout -o table") == 0 and saved("table") == saved("plain")
+  blocks = """
+    block "entry" 0..4
+    block "rest" 4..9
+    block "outer_catch" 9..11
+    block "inner_catch" 11..13
+    block "rare" 13..16
+
+    """
+  expect Stdout.out == concat([blocks, entries])
+}
+
+test "the layout has empty blocks too, and no name can break its line" {
+  name = `"a \"b\"\\\n\u0001é"`
+  blocks = `[{"name": "", "size": 2}, {"name": NAME, "size": 0}]`
+  source = `{"blocks": ` + blocks + `, "regions": [], "order": ["", NAME]}`
+  Fs.files["function"] = source.replace("NAME", name).bytes
+  expect run_with("function --layout") == 0
+  expect Stdout.out == "block \"\" 0..2\nblock {name} 2..2\n"
+}
+
+test "a run that's refused, fails a check or can't save prints no layout" {
+  exit_code: u8 = each(1, 2, 3)
+  match exit_code {
+    1 => Fs.files["function"] = cold_block.replace(`"end": 14`, `"end": 17`)
+    2 => Fs.free_bytes = 0
+    else => Engine.encode.answer_next([])
+  }
+
+  expect run_with("function --layout -o table") == exit_code
+  expect saved("table") == "earlier".bytes and Stdout.out == ""
+}
+
 test "the saved table sends each instruction to its handler" {
   expect run_with("function --out table") == 0
   outer = Landing { handler: 9, depth: 0 }
