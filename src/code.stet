@@ -1,6 +1,6 @@
 // A function whose blocks have moved, and where an error at each of its instructions has to go.
 import ./engine { Address, Landing, Region }
-import ./layout { Layout, total_size }
+import ./layout { Layout }
 import ./nesting { Crossing, Nesting, crosses, encloses, is_innermost }
 
 // Each case holds the index of the region that's at fault.
@@ -8,7 +8,7 @@ pub type Problem = ends_outside(region: Size) | handler_outside(region: Size)
 
 // The regions are in old addresses.
 pub type Code { pub readonly layout: Layout, pub readonly nesting: Nesting }
-  claim every region in @nesting.regions { region.landing.handler < @layout.size() }
+  claim every region in @nesting.regions { region.landing.handler < @layout.old_size() }
 
 pub fn Code.new(take layout: Layout, regions: [Region]) -> Code {
   claim if succeeds {
@@ -17,11 +17,11 @@ pub fn Code.new(take layout: Layout, regions: [Region]) -> Code {
 
   // It's only refused for a fault that it has, and the refusal names the region that has it.
   claim if fails Problem.ends_outside(index) {
-    index < regions.size and regions[index].end > old layout.size()
+    index < regions.size and regions[index].end > old layout.old_size()
   }
 
   claim if fails Problem.handler_outside(index) {
-    index < regions.size and regions[index].landing.handler >= old layout.size()
+    index < regions.size and regions[index].landing.handler >= old layout.old_size()
   }
 
   claim if fails Crossing { first, second } {
@@ -29,15 +29,16 @@ pub fn Code.new(take layout: Layout, regions: [Region]) -> Code {
   }
 
   for index, region in regions {
-    if region.end > layout.size() { fail Problem.ends_outside(index) }
-    if region.landing.handler >= layout.size() { fail Problem.handler_outside(index) }
+    if region.end > layout.old_size() { fail Problem.ends_outside(index) }
+    if region.landing.handler >= layout.old_size() { fail Problem.handler_outside(index) }
   }
 
   Code { layout, nesting: Nesting(regions) }
 }
 
+// How many instructions the final code has.
 pub fn Code.size(self) -> Address {
-  claim result == total_size(@layout.blocks)
+  claim result == @layout.new_starts[@layout.blocks.size]
 
   @layout.size()
 }
@@ -45,10 +46,11 @@ pub fn Code.size(self) -> Address {
 // The rule that every table has to keep. `found` is right for the instruction that's now at
 // `address` if it has the depth of the innermost region that enclosed that instruction before the
 // move, and the new address of that region's handler. If no region enclosed it, only none is right.
+// An added jump has the same answer as the instruction before it.
 pub spec fn Code.is_right(self, address: Int, found: Landing?) -> Bool {
   regions = @nesting.regions
-  any from in 0..@size() {
-    @layout.moves(from, address) and match found {
+  any from in 0..@layout.old_size() {
+    @layout.stands_for(from, address) and match found {
       none => is_innermost(regions, from, none)
       some(landing) => any index, region in regions {
         is_innermost(regions, from, index)
@@ -65,9 +67,10 @@ pub proof fn one_answer_is_right(code: Code, address: Int, found: Landing?, othe
   claim found == other
 }
 
-// The harm that the rule has to prevent, for an instruction that has moved from `from` to `to`.
+// The harm that the rule has to prevent, for an instruction that has moved from `from` to `to`, or
+// for a jump at `to` that was added after it.
 pub proof fn errors_land_safely(code: Code, from: Int, to: Int, found: Landing?) {
-  require code.layout.moves(from, to), code.is_right(to, found)
+  require code.layout.stands_for(from, to), code.is_right(to, found)
 
   // An error never escapes from protected code, and is never caught in unprotected code.
   claim (found is none) == every region in code.nesting.regions { not encloses(region, from) }

@@ -2,13 +2,14 @@
 import json { Json }
 import ./code { Code }
 import ./engine { Address, Landing, Region, max_code_size }
-import ./layout { Block, Layout }
+import ./jumps { Block, Exit }
+import ./layout { Layout }
 import ./nesting
 
 pub data Invalid { message: Text }
 
 data Function is Json { blocks: List<ListedBlock>, regions: List<ListedRegion>, order: List<Text> }
-data ListedBlock is Json { name: Text, size: Address }
+data ListedBlock is Json { name: Text, size: Address, falls: Bool = false }
 
 data ListedRegion is Json { start: u32, end: u32, handler: u32, depth: u16 }
   where start <= end, "ends before it starts"
@@ -137,7 +138,7 @@ fn Function.code(self) -> Code {
 fn Function.layout(self) -> Layout {
   claim succeeds == has_valid_blocks(self)
   claim if succeeds {
-    has_blocks_of(result, self) and result.size() == size_of(self)
+    has_blocks_of(result, self) and result.old_size() == size_of(self)
   }
 
   var indexes = Map<Text, Size>()
@@ -154,14 +155,36 @@ fn Function.layout(self) -> Layout {
 
   order = @order.map(name => indexes.get(name)
     else fail Invalid { message: "the order has {json.quote(name)}, which isn't a block" })
-  blocks = @blocks.map(listed => Block { name: listed.name, size: listed.size })
+  blocks = List.filled_by(@blocks.size, index => {
+    Block { name: @blocks[index].name, size: @blocks[index].size, exit: @exit_of(index) }
+  })
+
   Layout(blocks, order) catch problem {
     message = match problem {
       :too_large => "the code has more than {max_code_size.with_commas()} instructions"
+      :grows_too_large =>
+        "with its added jumps, the code has more than {max_code_size.with_commas()} instructions"
       :repeated(block) => "the order has {json.quote(@blocks[block].name)} twice"
       :left_out(block) => "the order leaves out {json.quote(@blocks[block].name)}"
     }
 
     fail Invalid { message }
   }
+}
+
+fn Function.exit_of(self, index: Size) -> Exit {
+  proved require index < @blocks.size
+
+  block = @blocks[index]
+  if not block.falls { return :unstated }
+  if block.size == 0 { fail invalid_block(block, "is empty, so it can't fall") }
+  for next in index + 1..@blocks.size {
+    if @blocks[next].size > 0 { return :falls(next) }
+  }
+
+  fail invalid_block(block, "falls, but no block after it has any code")
+}
+
+fn invalid_block(block: ListedBlock, fault: Str) -> Invalid {
+  Invalid { message: "block {json.quote(block.name)} {fault}" }
 }

@@ -36,6 +36,29 @@ test "it says what's wrong with the blocks or their order" {
     == "the code has more than 4,294,967,295 instructions"
 }
 
+test "a block falls into the next one that has any code" {
+  source = sample.replace(`"size": 4}`, `"size": 4, "falls": true}, {"name": "gap", "size": 0}`)
+  read = parse(source.replace(`["b", "a"]`, `["b", "a", "gap"]`))
+  expect read.layout.blocks.map(block => block.exit) == [:falls(2), :unstated, :unstated]
+  expect parse(sample.replace(`"size": 2`, `"size": 2, "falls": false`)).layout.blocks
+    == parse(sample).layout.blocks
+}
+
+test "it says what's wrong with a block that falls" {
+  expect refusal(`"size": 4`, `"size": 0, "falls": true`) == `block "a" is empty, so it can't fall`
+  expect refusal(`"size": 2`, `"size": 2, "falls": true`)
+    == `block "b" falls, but no block after it has any code`
+  expect refusal(`"size": 4`, `"size": 4294967293, "falls": true`)
+    == "with its added jumps, the code has more than 4,294,967,295 instructions"
+}
+
+test "an added jump makes no room for a region or a handler" {
+  source = sample.replace(`"size": 4`, `"size": 4, "falls": true`)
+  expect parse(source).size() == 7
+  expect parse(source.replace(`"end": 3`, `"end": 7`)) fails Invalid { .. }
+  expect parse(source.replace(`"handler": 4`, `"handler": 6`)) fails Invalid { .. }
+}
+
 test "it says what's wrong with a region" {
   expect refusal(`"end": 3`, `"end": 7`) == "regions[0] ends past the end of the code"
   expect refusal(`"handler": 4`, `"handler": 6`)

@@ -1,16 +1,16 @@
 // Maps addresses between the old order of a function's blocks and the new one.
 import ./engine { Address, max_code_size }
+import ./jumps { Block, Jump, has_valid_exits, plan, right_jump, total_size }
 
 // A block is known by its index in the old order.
-pub data Block { name: Text, size: Address }
+pub type Problem = too_large | grows_too_large | repeated(block: Size) | left_out(block: Size)
 
-pub type Problem = too_large | repeated(block: Size) | left_out(block: Size)
-
-// `blocks` is in the old order, and `order` has their indexes in the new one.
+// `blocks` and `jumps` are in the old order, and `order` has their indexes in the new one.
 // Each list of starts ends with the size of the whole function.
 pub type Layout {
   pub readonly blocks: List<Block>,
   pub readonly order: List<Size>,
+  pub readonly jumps: List<Jump>,
   pub readonly old_starts: List<Address>,
   pub readonly new_starts: List<Address>,
   positions: List<Size>,  // Each block's index in `order`.
@@ -19,17 +19,24 @@ pub type Layout {
   claim @order.size == @blocks.size and @positions.size == @blocks.size
   claim every position, block in @order { @positions.get(block) == position }
   claim every block, position in @positions { @order.get(position) == block }
-  // In each order, the blocks follow one another from address 0, and keep their sizes.
+  claim has_valid_exits(@blocks) and @jumps.size == @blocks.size
+  claim every index, jump in @jumps { jump == right_jump(@blocks, @order, index) }
+  // In each order, the blocks follow one another from address 0. Only its jump changes a block's
+  // size.
   claim @old_starts.size == @blocks.size + 1 and @new_starts.size == @blocks.size + 1
   claim @old_starts[0] == 0 and @new_starts[0] == 0
   claim every index, block in @blocks { @old_starts[index + 1] == @old_starts[index] + block.size }
   claim every position, block in @order {
-    @new_starts[position + 1] == @new_starts[position] + @blocks[block].size
+    @new_starts[position + 1]
+      == @new_starts[position] + @blocks[block].size + @jumps[block].growth()
   }
-  claim @old_starts[@blocks.size] == @new_starts[@blocks.size]
   claim @old_starts[@blocks.size] == total_size(@blocks)
 
-pub spec fn total_size(blocks: [Block]) -> Int { blocks.sum(block => block.size) }
+// How many instructions the function has once the rule for jumps has been followed.
+pub spec fn final_size(blocks: [Block], order: [Size]) -> Int {
+  range_list(0, blocks.size)
+    .sum(index => (blocks.get(index)?.size else 0) + right_jump(blocks, order, index).growth())
+}
 
 pub spec fn is_repeated(order: [Size], block: Int) -> Bool {
   any second in 0..order.size {
@@ -39,18 +46,22 @@ pub spec fn is_repeated(order: [Size], block: Int) -> Bool {
 
 pub fn Layout.new(take blocks: List<Block>, order: [Size]) -> Layout {
   require every block in order { block < blocks.size }
+  proved require has_valid_exits(blocks)
   claim if succeeds { result.blocks == old blocks and result.order == order }
+  claim if succeeds { result.size() == final_size(old blocks, order) }
 
   // It's only refused for a fault that it has.
   claim if fails Problem.too_large { total_size(old blocks) > 4_294_967_295 }
+  claim if fails Problem.grows_too_large { final_size(old blocks, order) > 4_294_967_295 }
   claim if fails Problem.repeated(block) { is_repeated(order, block) }
   claim if fails Problem.left_out(block) { block < old blocks.size and not order.has(block) }
 
-  sizes = blocks.map(block => block.size)
-  positions = positions_in(order, sizes.size)
-  old_starts = starts_of(sizes)
+  positions = positions_in(order, blocks.size)
+  old_starts = starts_of(blocks.map(block => block.size)) else fail Problem.too_large
+  jumps = plan(blocks, order, positions)
+  sizes = List<Size>.filled_by(blocks.size, index => blocks[index].size + jumps[index].growth())
 
-  // Both orders have the same blocks, so they end at the same address.
+  // Both orders have the same blocks, so the final sizes add up to the same in either.
   prove every block in 0..sizes.size { order.count_of(block) == 1 }
   prove every block in 0..sizes.size { range_list(0, sizes.size).count_of(block) == 1 }
   prove every block in order {
@@ -60,15 +71,32 @@ pub fn Layout.new(take blocks: List<Block>, order: [Size]) -> Layout {
   prove is_permutation(order, range_list(0, sizes.size))
   proof permutation_size(order, range_list(0, sizes.size))
   proof permutation_sum(order, range_list(0, sizes.size), block => sizes.get(block) else 0)
-  new_starts = starts_of(order.map(block => sizes[block]))
-  Layout { blocks, order, old_starts, new_starts, positions }
+  new_starts = starts_of(order.map(block => sizes[block])) else fail Problem.grows_too_large
+  Layout { blocks, order, jumps, old_starts, new_starts, positions }
 }
 
-// How many instructions the function has.
-pub fn Layout.size(self) -> Address {
+// How many instructions the function had before the move.
+pub fn Layout.old_size(self) -> Address {
   claim result == total_size(@blocks)
 
   @old_starts[@blocks.size]
+}
+
+// How many instructions it has now.
+pub fn Layout.size(self) -> Address {
+  claim result == @new_starts[@blocks.size]
+
+  @new_starts[@blocks.size]
+}
+
+// Where a block now starts.
+pub fn Layout.start_of(self, block: Size) -> Address {
+  proved require block < @blocks.size
+  claim every position, placed in @order {
+    if placed == block { result == @new_starts[position] }
+  }
+
+  @new_starts[@positions[block]]
 }
 
 // True if the instruction that was at `from` is now at `to`, since both are the same distance into
@@ -78,6 +106,18 @@ pub spec fn Layout.moves(self, from: Int, to: Int) -> Bool {
     offset = to - @new_starts[position]
     0 <= offset < @blocks[block].size and from == @old_starts[block] + offset
   }
+}
+
+pub spec fn Layout.is_added_jump(self, address: Int) -> Bool {
+  any position, block in @order {
+    @jumps[block] is :added(_) and address == @new_starts[position + 1] - 1
+  }
+}
+
+// True if the instruction that's now at `to` has to be protected as the one at `from` was. Either
+// it's that instruction, or it's a jump that was added after it.
+pub spec fn Layout.stands_for(self, from: Int, to: Int) -> Bool {
+  @moves(from, to) or (@is_added_jump(to) and @moves(from, to - 1))
 }
 
 // No two instructions are moved to one address, and no instruction is moved to two.
@@ -93,37 +133,39 @@ pub proof fn moves_one_to_one(layout: Layout, from: Int, to: Int, other_from: In
 
 // No instruction is lost, so a rule about every new address covers every old instruction.
 pub proof fn nothing_is_lost(layout: Layout, from: Address) {
-  require from < layout.size()
+  require from < layout.old_size()
   claim any to in 0..layout.size() { layout.moves(from, to) }
 
   prove layout.moves(from, layout.new_address(from))
 }
 
 pub fn Layout.new_address(self, address: Address) -> Address {
-  proved require address < @size()
+  proved require address < @old_size()
   claim @moves(address, result) and result < @size()
 
   block = index_at(@old_starts, address)
-  @new_starts[@positions[block]] + (address - @old_starts[block])
+  @start_of(block) + (address - @old_starts[block])
 }
 
 // Code that moved as one piece: `length` instructions that used to begin at `old_start`.
 pub data Origin { old_start: Address, length: Address }
 
-// Returns where the code came from, between a new address and the end of its block.
+// Returns where the code came from, between a new address and the end of its block. An added jump
+// is a piece by itself, which counts as coming from the instruction before it.
 pub fn Layout.origin(self, address: Address) -> Origin {
   proved require address < @size()
   claim result.length > 0
-  claim address + result.length <= @size() and result.old_start + result.length <= @size()
+  claim address + result.length <= @size() and result.old_start + result.length <= @old_size()
   claim every to in address..address + result.length {
-    @moves(result.old_start + (to - address), to)
+    @stands_for(result.old_start + (to - address), to)
   }
 
   position = index_at(@new_starts, address)
-  Origin {
-    old_start: @old_starts[@order[position]] + (address - @new_starts[position]),
-    length: @new_starts[position + 1] - address,
-  }
+  block = @order[position]
+  old_start = @old_starts[block] + (address - @new_starts[position])
+  old_end = @old_starts[block + 1]
+  if old_start == old_end { return Origin { old_start: old_end - 1, length: 1 } }
+  Origin { old_start, length: min(@new_starts[position + 1] - address, old_end - old_start) }
 }
 
 fn index_at(starts: [Address], address: Address) -> Size {
@@ -133,20 +175,18 @@ fn index_at(starts: [Address], address: Address) -> Size {
   starts.partition_point(start => start <= address) - 1
 }
 
-fn starts_of(sizes: [Address]) -> List<Address> {
-  claim fails == (sizes.sum() > max_code_size)
-  claim if fails { fails Problem.too_large }
-  claim if succeeds { result.size == sizes.size + 1 and result[0] == 0 }
-  claim if succeeds {
-    every i, size in sizes { result[i + 1] == result[i] + size }
+// Returns none if the sizes don't fit in one function.
+fn starts_of(sizes: [Size]) -> List<Address>? {
+  claim (result is none) == (sizes.sum() > max_code_size)
+  claim if result is some(found) {
+    found.size == sizes.size + 1
+      and found[0] == 0
+      and found[sizes.size] == sizes.sum()
+      and every i, size in sizes { found[i + 1] == found[i] + size }
   }
-
-  claim if succeeds { result[sizes.size] == sizes.sum() }
 
   var starts: List<Address> = [0]
-  for i, size in sizes {
-    starts.push(Address.of(starts[i] + size) else fail Problem.too_large)
-  }
+  for i, size in sizes { starts.push(try Address.of(starts[i] + size)) }
 
   starts
 }
@@ -163,6 +203,7 @@ fn positions_in(order: [Size], block_count: Size) -> List<Size> {
   }
 
   claim never fails Problem.too_large
+  claim never fails Problem.grows_too_large
   claim if fails Problem.repeated(block) { is_repeated(order, block) }
   claim if fails Problem.left_out(block) { block < block_count and not order.has(block) }
 

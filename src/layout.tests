@@ -23,3 +23,25 @@ test "the function has to fit in 32-bit addresses" {
   expect plain_layout([0xffff_fffe, 1], [1, 0]).new_address(0xffff_fffd) == 0xffff_fffe
   expect plain_layout([0xffff_fffe, 2], [1, 0]) fails Problem.too_large
 }
+
+fn falling(size: Address, target: Size) -> Block { Block { name: "", size, exit: :falls(target) } }
+fn plain(size: Address) -> Block { Block { name: "", size } }
+
+test "a falling block gains a jump unless only empty blocks part it from its target" {
+  blocks: List<Block> = [falling(2, 1), plain(1), plain(0), plain(1)]
+  expect Layout(blocks, [0, 2, 1, 3]).jumps[0] == :absent
+  expect Layout(blocks, each([0, 3, 1, 2], [1, 3, 0, 2], [1, 3, 2, 0])).jumps[0] == :added(1)
+}
+
+test "an added jump counts as coming from the instruction before it" {
+  layout = Layout([falling(2, 1), plain(1), plain(1)], [0, 2, 1])
+  expect List.filled_by(4, address => layout.new_address(address)) == [0, 1, 4, 3]
+  expect layout.origin(0) == Origin { old_start: 0, length: 2 }
+  expect layout.origin(2) == Origin { old_start: 1, length: 1 }
+}
+
+test "the added jumps have to fit in 32-bit addresses too" {
+  expect Layout([falling(0xffff_fffd, 1), plain(1)], [1, 0]).size() == 0xffff_ffff
+  expect Layout([falling(0xffff_fffe, 1), plain(1)], [0, 1]).size() == 0xffff_ffff
+  expect Layout([falling(0xffff_fffe, 1), plain(1)], [1, 0]) fails Problem.grows_too_large
+}

@@ -57,8 +57,13 @@ spec fn lines_for(entries: [Entry]) -> [u8] {
 // A line for each block, in the new order, and nothing else.
 spec fn layout_lines_for(layout: Layout) -> [u8] {
   range_list(0, layout.order.size).flat_map(position => {
-    name = json.quote(layout.blocks[layout.order[position]].name)
-    "block {name} {layout.new_starts[position]}..{layout.new_starts[position + 1]}\n".bytes
+    block = layout.order[position]
+    name = json.quote(layout.blocks[block].name)
+    range = "{layout.new_starts[position]}..{layout.new_starts[position + 1]}"
+    match layout.jumps[block] {
+      :absent => "block {name} {range}\n".bytes
+      :added(target) => "block {name} {range}, jump added to {layout.start_of(target)}\n".bytes
+    }
   })
 }
 
@@ -155,8 +160,14 @@ fn layout_listing(layout: Layout) -> Text {
 fn block_line(layout: Layout, position: Size) -> Text {
   proved require position < layout.order.size
 
-  name = json.quote(layout.blocks[layout.order[position]].name)
-  "block {name} {layout.new_starts[position]}..{layout.new_starts[position + 1]}\n"
+  block = layout.order[position]
+  jump = match layout.jumps[block] {
+    :absent => ""
+    :added(target) => ", jump added to {layout.start_of(target)}"
+  }
+
+  name = json.quote(layout.blocks[block].name)
+  "block {name} {layout.new_starts[position]}..{layout.new_starts[position + 1]}{jump}\n"
 }
 
 fn listing(entries: [Entry]) -> Text {

@@ -1,6 +1,6 @@
 // These tests run the real main on a simulated machine, with the real Rust code.
 import system { FakeDisk, FakeEnv, FakeLog, FakeStdout }
-import ./model { Model, Step }
+import ./model { Ending, Model, Step }
 
 const cold_block: [u8] = embed "../examples/cold_block.json"
 
@@ -97,6 +97,11 @@ fn expect_model_output(model: Model, seed: u64, scale: u32) {
   expect run_with("function -o table") == 0
   expect saved("table") == bytes
   expect Stdout.out == lines
+
+  Stdout.out.clear()
+  expect run_with("function --layout -o with_layout") == 0
+  expect saved("with_layout") == bytes
+  expect Stdout.out == model.layout_lines(order, scale) + lines
 }
 
 test "from JSON to the saved bytes and the listing, it agrees with the model" (
@@ -104,6 +109,14 @@ test "from JSON to the saved bytes and the listing, it agrees with the model" (
   seed: u64,
 ) {
   expect_model_output(Model(steps), seed, scale: 1)
+}
+
+test "it agrees with the model when blocks go on to others" (
+  steps: List<Step>,
+  endings: List<Ending>,
+  seed: u64,
+) {
+  expect_model_output(Model(steps, endings), seed, scale: 1)
 }
 
 // Each instruction becomes up to 65,536 lookups, so there are few steps.
@@ -125,6 +138,17 @@ test "it agrees with the model when ranges are too long for one entry" (
 ) {
   protected: List<Step> = [:begin_any_try(0, depth), :emit(2)]
   expect_model_output(Model(protected + steps), seed, stretch.scale)
+}
+
+test "it agrees with the model when a jump changes a range that's about to be split" (
+  depth: u16,
+  steps: FewSteps,
+  endings: List<Ending>,
+  seed: u64,
+  stretch: Stretch,
+) {
+  protected: List<Step> = [:begin_any_try(0, depth), :emit(1), :end_block, :emit(1)]
+  expect_model_output(Model(protected + steps, endings), seed, stretch.scale)
 }
 
 test "a function with no code has an empty table" {

@@ -4,7 +4,8 @@ import json
 import random
 import ./code { Code }
 import ./engine { Address, Entry, Landing, Region }
-import ./layout { Block, Layout }
+import ./jumps { Block }
+import ./layout { Layout }
 
 // There are few handlers and depths, so that different regions often share them.
 pub type Few = u8 where it < 3
@@ -16,12 +17,27 @@ pub type Step =
   | begin_any_try(handler: u8, depth: u16)  // Its handler can be any instruction.
   | end_try
 
+// How a block ends. A block that isn't allowed to end in that way stops.
+pub type Ending = stops | falls
+
 data Instruction { old_address: u32, landing: Landing? }
 data OpenTry { start: u32, landing: Landing }
 
-pub type Model { blocks: List<List<Instruction>>, pub readonly regions: List<Region> }
+// `length` instructions of the final code that stand for one old one, or for none if it's a new
+// jump.
+data Piece { old_address: u32?, landing: Landing?, length: Int }
 
-pub fn Model.new(steps: [Step]) -> Model {
+// `target` is the index of the block that it goes on to.
+data Link { ending: Ending, target: Size }
+
+pub type Model {
+  blocks: List<List<Instruction>>,
+  links: List<Link?>,
+  pub readonly regions: List<Region>,
+}
+
+// The blocks take their endings from the list, starting it again if it runs out.
+pub fn Model.new(steps: [Step], endings: [Ending] = []) -> Model {
   size = 3 + steps.sum(step => if step is :emit(count) { Int(count) } else { 0 })
 
   // The usual handlers are the first three instructions, which each have a block of their own.
@@ -50,7 +66,18 @@ pub fn Model.new(steps: [Step]) -> Model {
   }
 
   blocks.push(block)
-  Model { blocks, regions }
+  with_code =
+    List<Size>.filled_by(blocks.size, index => index).filter(index => blocks[index].size > 0)
+  links = List<Link?>.filled_by(blocks.size, index => {
+    if endings.is_empty() or not with_code.has(index) { return none }
+    ending = endings[index % endings.size]
+    match ending {
+      :stops => none
+      :falls => Link { ending, target: try with_code.first_where(other => other > index) }
+    }
+  })
+
+  Model { blocks, links, regions }
 }
 
 pub fn Model.old_order(self) -> List<Size> { List<Size>.filled_by(@blocks.size, index => index) }
@@ -61,14 +88,66 @@ pub fn Model.shuffled_order(self, seed: u64) -> List<Size> {
   order
 }
 
+// A block's final code in this order, with each old instruction stretched into `scale` of them.
+fn Model.pieces(self, order: [Size], index: Size, scale: u32) -> List<Piece> {
+  var pieces = @blocks[index].map(each => Piece {
+    old_address: each.old_address,
+    landing: each.landing,
+    length: scale,
+  })
+
+  link = @links[index] else return pieces
+  position = order.find(index) else panic("it was left out")
+  follower = order[position + 1..].first_where(other => @blocks[other].size > 0)
+  last = pieces.size - 1
+  if link.ending is :falls and follower != link.target {
+    pieces.push(Piece { old_address: none, landing: pieces[last].landing, length: 1 })
+  }
+
+  pieces
+}
+
+fn length_of(pieces: [Piece]) -> Int { pieces.sum(piece => piece.length) }
+
+// All of the final code, with its handlers in final addresses.
+fn Model.moved(self, order: [Size], scale: u32) -> List<Piece> {
+  moved = order.flat_map(index => @pieces(order, index, scale))
+  moved.map(piece => Piece {
+    ..piece,
+    landing: piece.landing.map(landing => {
+      handler =
+        moved.find_where(each => each.old_address == landing.handler) else panic("it was lost")
+      Landing { handler: u32(length_of(moved[..handler])), depth: landing.depth }
+    }),
+  })
+}
+
 // Where an error goes at each instruction, once the blocks are in this order.
 pub fn Model.landings(self, order: [Size]) -> List<Landing?> {
-  moved = order.flat_map(index => @blocks[index])
-  moved.map(instruction => instruction.landing.map(landing => {
-    handler =
-      moved.find_where(each => each.old_address == landing.handler) else panic("it was lost")
-    Landing { handler: u32(handler), depth: landing.depth }
-  }))
+  @moved(order, 1).map(piece => piece.landing)
+}
+
+// What --layout prints.
+pub fn Model.layout_lines(self, order: [Size], scale: u32) -> Text {
+  var starts = List.filled(@blocks.size, 0), next = 0
+  for index in order {
+    starts[index] = next
+    next += length_of(@pieces(order, index, scale))
+  }
+
+  var lines = ""
+  for index in order {
+    size = length_of(@pieces(order, index, scale))
+    lines.add("block \"b{index}\" {starts[index]}..{starts[index] + size}")
+    if @links[index] is some(link) {
+      growth = size - @blocks[index].size * scale
+      if growth > 0 { lines.add(", jump added to {starts[link.target]}") }
+    }
+
+    lines.add("\n")
+  }
+
+  lines
 }
 
 // A layout of blocks that have these sizes, for tests in which nothing else about them matters.
@@ -76,8 +155,10 @@ pub fn plain_layout(sizes: [Address], order: [Size]) -> Layout {
   Layout(List.filled_by(sizes.size, index => Block { name: "b{index}", size: sizes[index] }), order)
 }
 
-// The same function, as the real program takes it.
+// The same function, as the real program takes it. Only `source` can say how its blocks end.
 pub fn Model.code(self, order: [Size]) -> Code {
+  require every link in @links { link is none }
+
   Code(plain_layout(@blocks.map(block => block.size), order), @regions)
 }
 
@@ -86,7 +167,8 @@ pub fn Model.code(self, order: [Size]) -> Code {
 // first.
 pub fn Model.source(self, order: [Size], scale: u32, seed: u64) -> Text {
   blocks = List.filled_by(@blocks.size, index => {
-    json.object().put("name", "b{index}").put("size", @blocks[index].size * scale).finish()
+    block = json.object().put("name", "b{index}").put("size", @blocks[index].size * scale)
+    if @links[index] is none { block.finish() } else { block.put("falls", true).finish() }
   })
 
   mixed = @regions.sorted_by(region => {
@@ -115,10 +197,9 @@ pub fn Model.source(self, order: [Size], scale: u32, seed: u64) -> Text {
 // The table for that source: each run of instructions with one landing, cut every 65,535.
 pub fn Model.entries(self, order: [Size], scale: u32) -> List<Entry> {
   var entries = List<Entry>(), start = 0
-  for run in @landings(order).chunks_by(landing => landing) {
-    end = start + run.size * scale
-    if run[0] is some(found) {
-      landing = Landing { handler: found.handler * scale, depth: found.depth }
+  for run in @moved(order, scale).chunks_by(piece => piece.landing) {
+    end = start + length_of(run)
+    if run[0].landing is some(landing) {
       for at in start..end by 65_535 {
         entries.push(Entry { start: u32(at), length: u16(min(end - at, 65_535)), landing })
       }
