@@ -9,8 +9,12 @@ pub type Problem = ends_outside(region: Size) | handler_outside(region: Size)
 // The regions are in old addresses.
 pub type Code { pub readonly layout: Layout, pub readonly nesting: Nesting }
   claim every region in @nesting.regions { region.landing.handler < @layout.old_size() }
+  claim @layout.has_right_jumps(@nesting.regions)
+  // No handler is lost.
+  claim every region in @nesting.regions { not @layout.is_dropped_jump(region.landing.handler) }
 
 pub fn Code.new(take layout: Layout, regions: [Region]) -> Code {
+  proved require layout.has_right_jumps(regions)
   claim if succeeds {
     result.layout == old layout and result.nesting.regions == regions
   }

@@ -9,7 +9,10 @@ import ./nesting
 pub data Invalid { message: Text }
 
 data Function is Json { blocks: List<ListedBlock>, regions: List<ListedRegion>, order: List<Text> }
-data ListedBlock is Json { name: Text, size: Address, falls: Bool = false }
+
+data ListedBlock { name: Text, size: Address, falls: Bool = false, jumps_to: Text? = none }
+
+ListedBlock is Json { null_is_none = false }
 
 data ListedRegion is Json { start: u32, end: u32, handler: u32, depth: u16 }
   where start <= end, "ends before it starts"
@@ -132,10 +135,10 @@ fn Function.code(self) -> Code {
     Region { start: listed.start, end: listed.end, landing }
   })
 
-  Code(@layout(), regions)
+  Code(@layout(regions), regions)
 }
 
-fn Function.layout(self) -> Layout {
+fn Function.layout(self, regions: [Region]) -> Layout {
   claim succeeds == has_valid_blocks(self)
   claim if succeeds {
     has_blocks_of(result, self) and result.old_size() == size_of(self)
@@ -156,10 +159,10 @@ fn Function.layout(self) -> Layout {
   order = @order.map(name => indexes.get(name)
     else fail Invalid { message: "the order has {json.quote(name)}, which isn't a block" })
   blocks = List.filled_by(@blocks.size, index => {
-    Block { name: @blocks[index].name, size: @blocks[index].size, exit: @exit_of(index) }
+    Block { name: @blocks[index].name, size: @blocks[index].size, exit: @exit_of(index, indexes) }
   })
 
-  Layout(blocks, order) catch problem {
+  Layout(blocks, order, regions) catch problem {
     message = match problem {
       :too_large => "the code has more than {max_code_size.with_commas()} instructions"
       :grows_too_large =>
@@ -172,10 +175,23 @@ fn Function.layout(self) -> Layout {
   }
 }
 
-fn Function.exit_of(self, index: Size) -> Exit {
+// `indexes` has each block's index by its name.
+fn Function.exit_of(self, index: Size, indexes: Map<Text, Size>) -> Exit {
   proved require index < @blocks.size
 
   block = @blocks[index]
+  if block.jumps_to is some(name) {
+    if block.falls { fail invalid_block(block, "both falls and jumps") }
+    if block.size == 0 { fail invalid_block(block, "is empty, so it can't jump") }
+    target = indexes.get(name)
+      else fail invalid_block(block, "jumps to {json.quote(name)}, which isn't a block")
+    if @blocks[target].size == 0 {
+      fail invalid_block(block, "jumps to {json.quote(name)}, which is empty")
+    }
+
+    return :jumps(target)
+  }
+
   if not block.falls { return :unstated }
   if block.size == 0 { fail invalid_block(block, "is empty, so it can't fall") }
   for next in index + 1..@blocks.size {

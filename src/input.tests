@@ -52,6 +52,44 @@ test "it says what's wrong with a block that falls" {
     == "with its added jumps, the code has more than 4,294,967,295 instructions"
 }
 
+test "a block may jump to any block that has code, even itself" {
+  source = sample.replace(`"size": 4`, `"size": 4, "falls": false, "jumps_to": "b"`)
+  read = parse(source.replace(`"size": 2`, `"size": 2, "jumps_to": "b"`))
+  expect read.layout.blocks.map(block => block.exit) == [:jumps(1), :jumps(1)]
+}
+
+test "it says what's wrong with a block that jumps" {
+  expect refusal(`"size": 4`, `"size": 4, "falls": true, "jumps_to": "b"`)
+    == `block "a" both falls and jumps`
+  expect refusal(`"size": 4`, `"size": 0, "jumps_to": "b"`)
+    == `block "a" is empty, so it can't jump`
+  expect refusal(`"size": 4`, `"size": 4, "jumps_to": ""`)
+    == `block "a" jumps to "", which isn't a block`
+  expect refusal(`"size": 4}`, `"size": 4, "jumps_to": "gap"}, {"name": "gap", "size": 0}`)
+    == `block "a" jumps to "gap", which is empty`
+}
+
+test "the new fields can't be null, repeated or of another type" {
+  field = each(
+    `"falls": null`,
+    `"falls": 1`,
+    `"falls": true, "falls": true`,
+    `"jumps_to": null`,
+    `"jumps_to": 1`,
+    `"jumps_to": "b", "jumps_to": "b"`,
+  )
+  expect refusal(`"size": 4`, `"size": 4, ` + field).starts_with(`"blocks[0].`)
+}
+
+test "a dropped jump may be in a region, but the input's sizes still have to fit" {
+  source =
+    sample.replace(`"size": 4`, `"size": 4, "jumps_to": "b"`).replace(`["b", "a"]`, `["a", "b"]`)
+  expect parse(source.replace(`"end": 3`, `"end": 6`)).size() == 5
+  expect parse(source.replace(`"size": 4`, `"size": 4294967294`)) fails Invalid {
+    message: "the code has more than 4,294,967,295 instructions",
+  }
+}
+
 test "an added jump makes no room for a region or a handler" {
   source = sample.replace(`"size": 4`, `"size": 4, "falls": true`)
   expect parse(source).size() == 7

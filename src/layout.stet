@@ -1,5 +1,5 @@
 // Maps addresses between the old order of a function's blocks and the new one.
-import ./engine { Address, max_code_size }
+import ./engine { Address, Region, max_code_size }
 import ./jumps { Block, Jump, has_valid_exits, plan, right_jump, total_size }
 
 // A block is known by its index in the old order.
@@ -20,7 +20,7 @@ pub type Layout {
   claim every position, block in @order { @positions.get(block) == position }
   claim every block, position in @positions { @order.get(position) == block }
   claim has_valid_exits(@blocks) and @jumps.size == @blocks.size
-  claim every index, jump in @jumps { jump == right_jump(@blocks, @order, index) }
+  claim every index, jump in @jumps { jump is not :dropped or @blocks[index].size > 0 }
   // In each order, the blocks follow one another from address 0. Only its jump changes a block's
   // size.
   claim @old_starts.size == @blocks.size + 1 and @new_starts.size == @blocks.size + 1
@@ -33,9 +33,10 @@ pub type Layout {
   claim @old_starts[@blocks.size] == total_size(@blocks)
 
 // How many instructions the function has once the rule for jumps has been followed.
-pub spec fn final_size(blocks: [Block], order: [Size]) -> Int {
-  range_list(0, blocks.size)
-    .sum(index => (blocks.get(index)?.size else 0) + right_jump(blocks, order, index).growth())
+pub spec fn final_size(blocks: [Block], order: [Size], regions: [Region]) -> Int {
+  range_list(0, blocks.size).sum(
+    index => (blocks.get(index)?.size else 0) + right_jump(blocks, order, regions, index).growth()
+  )
 }
 
 pub spec fn is_repeated(order: [Size], block: Int) -> Bool {
@@ -44,22 +45,29 @@ pub spec fn is_repeated(order: [Size], block: Int) -> Bool {
   }
 }
 
-pub fn Layout.new(take blocks: List<Block>, order: [Size]) -> Layout {
+// True if just the right jumps have been added and dropped, for a function with these regions.
+pub spec fn Layout.has_right_jumps(self, regions: [Region]) -> Bool {
+  every index, jump in @jumps { jump == right_jump(@blocks, @order, regions, index) }
+}
+
+// It needs the regions because a jump that's a handler is never dropped.
+pub fn Layout.new(take blocks: List<Block>, order: [Size], regions: [Region] = []) -> Layout {
   require every block in order { block < blocks.size }
   proved require has_valid_exits(blocks)
   claim if succeeds { result.blocks == old blocks and result.order == order }
-  claim if succeeds { result.size() == final_size(old blocks, order) }
+  claim if succeeds { result.has_right_jumps(regions) }
+  claim if succeeds { result.size() == final_size(old blocks, order, regions) }
 
   // It's only refused for a fault that it has.
   claim if fails Problem.too_large { total_size(old blocks) > 4_294_967_295 }
-  claim if fails Problem.grows_too_large { final_size(old blocks, order) > 4_294_967_295 }
+  claim if fails Problem.grows_too_large { final_size(old blocks, order, regions) > 4_294_967_295 }
   claim if fails Problem.repeated(block) { is_repeated(order, block) }
   claim if fails Problem.left_out(block) { block < old blocks.size and not order.has(block) }
 
   positions = positions_in(order, blocks.size)
   old_starts = starts_of(blocks.map(block => block.size)) else fail Problem.too_large
-  jumps = plan(blocks, order, positions)
-  sizes = List<Size>.filled_by(blocks.size, index => blocks[index].size + jumps[index].growth())
+  jumps = plan(blocks, order, regions, positions, old_starts)
+  sizes = List<Size>.filled_by(blocks.size, index => blocks[index].size_with(jumps[index]))
 
   // Both orders have the same blocks, so the final sizes add up to the same in either.
   prove every block in 0..sizes.size { order.count_of(block) == 1 }
@@ -100,14 +108,22 @@ pub fn Layout.start_of(self, block: Size) -> Address {
 }
 
 // True if the instruction that was at `from` is now at `to`, since both are the same distance into
-// the same block.
+// the same block. A jump that was dropped isn't anywhere.
 pub spec fn Layout.moves(self, from: Int, to: Int) -> Bool {
   any position, block in @order {
     offset = to - @new_starts[position]
-    0 <= offset < @blocks[block].size and from == @old_starts[block] + offset
+    0 <= offset < @blocks[block].size
+      and to < @new_starts[position + 1]
+      and from == @old_starts[block] + offset
   }
 }
 
+// `address` is an old one.
+pub spec fn Layout.is_dropped_jump(self, address: Int) -> Bool {
+  any block, jump in @jumps { jump is :dropped and address == @old_starts[block + 1] - 1 }
+}
+
+// `address` is a new one.
 pub spec fn Layout.is_added_jump(self, address: Int) -> Bool {
   any position, block in @order {
     @jumps[block] is :added(_) and address == @new_starts[position + 1] - 1
@@ -131,16 +147,16 @@ pub proof fn moves_one_to_one(layout: Layout, from: Int, to: Int, other_from: In
   prove layout.old_starts.is_sorted() and layout.new_starts.is_sorted()
 }
 
-// No instruction is lost, so a rule about every new address covers every old instruction.
+// Only a dropped jump is lost, so a rule about every new address covers every other instruction.
 pub proof fn nothing_is_lost(layout: Layout, from: Address) {
-  require from < layout.old_size()
+  require from < layout.old_size(), not layout.is_dropped_jump(from)
   claim any to in 0..layout.size() { layout.moves(from, to) }
 
   prove layout.moves(from, layout.new_address(from))
 }
 
 pub fn Layout.new_address(self, address: Address) -> Address {
-  proved require address < @old_size()
+  proved require address < @old_size() and not @is_dropped_jump(address)
   claim @moves(address, result) and result < @size()
 
   block = index_at(@old_starts, address)

@@ -1,3 +1,4 @@
+import ./engine { Landing }
 import ./model { plain_layout }
 
 test "a block that moves to the end takes its instructions with it" {
@@ -25,6 +26,7 @@ test "the function has to fit in 32-bit addresses" {
 }
 
 fn falling(size: Address, target: Size) -> Block { Block { name: "", size, exit: :falls(target) } }
+fn jumping(size: Address, target: Size) -> Block { Block { name: "", size, exit: :jumps(target) } }
 fn plain(size: Address) -> Block { Block { name: "", size } }
 
 test "a falling block gains a jump unless only empty blocks part it from its target" {
@@ -44,4 +46,31 @@ test "the added jumps have to fit in 32-bit addresses too" {
   expect Layout([falling(0xffff_fffd, 1), plain(1)], [1, 0]).size() == 0xffff_ffff
   expect Layout([falling(0xffff_fffe, 1), plain(1)], [0, 1]).size() == 0xffff_ffff
   expect Layout([falling(0xffff_fffe, 1), plain(1)], [1, 0]) fails Problem.grows_too_large
+}
+
+test "a jump is dropped if only empty blocks part it from its target, even if nothing moves" {
+  blocks: List<Block> = [jumping(2, 2), plain(0), plain(1), jumping(1, 3)]
+  layout = Layout(blocks, [0, 1, 2, 3])
+  expect layout.jumps == [:dropped, :absent, :absent, :kept(3)]
+  expect layout.origin(0) == Origin { old_start: 0, length: 1 } and layout.new_address(2) == 1
+  expect Layout(blocks, each([0, 3, 1, 2], [1, 2, 3, 0])).jumps[0] == :kept(2)
+}
+
+test "a jump is kept if it's a handler, even of an empty region, but not if it's only next to one" {
+  handler: u32 = each(0, 1, 2)
+  region = Region { start: 0, end: 0, landing: Landing { handler, depth: 0 } }
+  expect Layout([jumping(2, 1), plain(1)], [0, 1], [region]).jumps[0]
+    == if handler == 1 { :kept(1) } else { :dropped }
+}
+
+test "a block that shrinks to nothing is still a follower" {
+  layout = Layout([jumping(2, 3), jumping(1, 2), jumping(1, 3), plain(1)], [0, 1, 2, 3])
+  expect layout.jumps == [:kept(3), :dropped, :dropped, :absent]
+  expect layout.new_starts == [0, 2, 2, 2, 3]
+}
+
+test "a dropped jump makes room for one that's added before it" {
+  blocks: List<Block> = [falling(0xffff_fffc, 1), plain(1), jumping(1, 3), plain(1)]
+  expect Layout(blocks, [1, 0, 2, 3]).size() == 0xffff_ffff
+  expect Layout(blocks, [1, 0, 3, 2]) fails Problem.grows_too_large
 }

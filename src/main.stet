@@ -63,6 +63,8 @@ spec fn layout_lines_for(layout: Layout) -> [u8] {
     match layout.jumps[block] {
       :absent => "block {name} {range}\n".bytes
       :added(target) => "block {name} {range}, jump added to {layout.start_of(target)}\n".bytes
+      :kept(target) => "block {name} {range}, jump kept to {layout.start_of(target)}\n".bytes
+      :dropped => "block {name} {range}, jump dropped\n".bytes
     }
   })
 }
@@ -164,6 +166,8 @@ fn block_line(layout: Layout, position: Size) -> Text {
   jump = match layout.jumps[block] {
     :absent => ""
     :added(target) => ", jump added to {layout.start_of(target)}"
+    :kept(target) => ", jump kept to {layout.start_of(target)}"
+    :dropped => ", jump dropped"
   }
 
   name = json.quote(layout.blocks[block].name)

@@ -18,7 +18,7 @@ pub type Step =
   | end_try
 
 // How a block ends. A block that isn't allowed to end in that way stops.
-pub type Ending = stops | falls
+pub type Ending = stops | falls | jumps(pick: u8)
 
 data Instruction { old_address: u32, landing: Landing? }
 data OpenTry { start: u32, landing: Landing }
@@ -74,6 +74,7 @@ pub fn Model.new(steps: [Step], endings: [Ending] = []) -> Model {
     match ending {
       :stops => none
       :falls => Link { ending, target: try with_code.first_where(other => other > index) }
+      :jumps(pick) => Link { ending, target: with_code[pick % with_code.size] }
     }
   })
 
@@ -102,6 +103,14 @@ fn Model.pieces(self, order: [Size], index: Size, scale: u32) -> List<Piece> {
   last = pieces.size - 1
   if link.ending is :falls and follower != link.target {
     pieces.push(Piece { old_address: none, landing: pieces[last].landing, length: 1 })
+  }
+
+  // Once it's stretched, a handler is the first of its instructions, and the jump is the last.
+  is_handler =
+    scale == 1 and @regions.any(region => region.landing.handler == pieces[last].old_address)
+  if link.ending is :jumps(_) and follower == link.target and not is_handler {
+    pieces[last].length -= 1
+    if pieces[last].length == 0 { _ = pieces.pop() }
   }
 
   pieces
@@ -142,6 +151,10 @@ pub fn Model.layout_lines(self, order: [Size], scale: u32) -> Text {
     if @links[index] is some(link) {
       growth = size - @blocks[index].size * scale
       if growth > 0 { lines.add(", jump added to {starts[link.target]}") }
+      if growth < 0 { lines.add(", jump dropped") }
+      if growth == 0 and link.ending is :jumps(_) {
+        lines.add(", jump kept to {starts[link.target]}")
+      }
     }
 
     lines.add("\n")
@@ -168,7 +181,9 @@ pub fn Model.code(self, order: [Size]) -> Code {
 pub fn Model.source(self, order: [Size], scale: u32, seed: u64) -> Text {
   blocks = List.filled_by(@blocks.size, index => {
     block = json.object().put("name", "b{index}").put("size", @blocks[index].size * scale)
-    if @links[index] is none { block.finish() } else { block.put("falls", true).finish() }
+    link = @links[index] else return block.finish()
+    if link.ending is :falls { return block.put("falls", true).finish() }
+    block.put("jumps_to", "b{link.target}").finish()
   })
 
   mixed = @regions.sorted_by(region => {
