@@ -9,12 +9,16 @@ pub type Problem = ends_outside(region: Size) | handler_outside(region: Size)
 // The regions are in old addresses.
 pub type Code { pub readonly layout: Layout, pub readonly nesting: Nesting }
   claim every region in @nesting.regions { region.landing.handler < @layout.old_size() }
-  claim @layout.has_right_jumps(@nesting.regions)
+  claim @layout.has_right_jumps(handlers_of(@nesting.regions))
   // No handler is lost.
   claim every region in @nesting.regions { not @layout.is_dropped_jump(region.landing.handler) }
 
+pub spec fn handlers_of(regions: [Region]) -> [u32] {
+  regions.map(region => region.landing.handler)
+}
+
 pub fn Code.new(take layout: Layout, regions: [Region]) -> Code {
-  proved require layout.has_right_jumps(regions)
+  proved require layout.has_right_jumps(handlers_of(regions))
   claim if succeeds {
     result.layout == old layout and result.nesting.regions == regions
   }
@@ -42,7 +46,7 @@ pub fn Code.new(take layout: Layout, regions: [Region]) -> Code {
 
 // How many instructions the final code has.
 pub fn Code.size(self) -> Address {
-  claim result == @layout.new_starts[@layout.blocks.size]
+  claim result == @layout.new_starts[@layout.sizes.size]
 
   @layout.size()
 }

@@ -1,9 +1,5 @@
-import ./model { plain_layout }
-
 fn code_with(end: u32, handler: u32) -> Code {
-  Code(plain_layout([4, 2], [1, 0]), [
-    Region { start: 1, end, landing: Landing { handler, depth: 3 } },
-  ])
+  Code(Layout([4, 2], [1, 0]), [Region { start: 1, end, landing: Landing { handler, depth: 3 } }])
 }
 
 test "a run ends at the edge of a block or a region, and has its handler's new address" {

@@ -2,17 +2,21 @@
 import json { Json }
 import ./code { Code }
 import ./engine { Address, Landing, Region, max_code_size }
-import ./jumps { Block, Exit }
+import ./jumps { Exit }
 import ./layout { Layout }
 import ./nesting
 
+// `names` has the blocks' names, in the new order.
+pub type Input { pub readonly code: Code, pub readonly names: List<Text> }
+  claim @names.size == @code.layout.order.size
+
 pub data Invalid { message: Text }
 
-data Function is Json { blocks: List<ListedBlock>, regions: List<ListedRegion>, order: List<Text> }
+data Function is Json { blocks: List<Block>, regions: List<ListedRegion>, order: List<Text> }
 
-data ListedBlock { name: Text, size: Address, falls: Bool = false, jumps_to: Text? = none }
+data Block { name: Text, size: Address, falls: Bool = false, jumps_to: Text? = none }
 
-ListedBlock is Json { null_is_none = false }
+Block is Json { null_is_none = false }
 
 data ListedRegion is Json { start: u32, end: u32, handler: u32, depth: u16 }
   where start <= end, "ends before it starts"
@@ -23,11 +27,9 @@ spec fn says(source: [u8], function: Function) -> Bool {
 }
 
 spec fn has_blocks_of(layout: Layout, function: Function) -> Bool {
-  layout.blocks.size == function.blocks.size
+  layout.sizes.size == function.blocks.size
     and layout.order.size == function.order.size
-    and every index, block in function.blocks {
-      layout.blocks[index].name == block.name and layout.blocks[index].size == block.size
-    }
+    and every index, block in function.blocks { layout.sizes[index] == block.size }
     and every position, name in function.order {
       function.blocks.get(layout.order[position]) is some(block) and block.name == name
     }
@@ -42,13 +44,14 @@ spec fn has_regions_of(regions: [Region], function: Function) -> Bool {
   }
 }
 
-// True if the code has just the blocks, the order and the regions that the source lists, each with
+// True if the input has just the blocks, the order and the regions that the source lists, each with
 // the same numbers and at the same index.
-pub spec fn describes(source: [u8], code: Code) -> Bool {
+pub spec fn describes(source: [u8], input: Input) -> Bool {
   any function: Function {
     says(source, function)
-      and has_blocks_of(code.layout, function)
-      and has_regions_of(code.nesting.regions, function)
+      and input.names == function.order
+      and has_blocks_of(input.code.layout, function)
+      and has_regions_of(input.code.nesting.regions, function)
   }
 }
 
@@ -83,7 +86,7 @@ spec fn has_valid_regions(function: Function) -> Bool {
   }
 }
 
-pub fn parse(source: [u8]) -> Code {
+pub fn parse(source: [u8]) -> Input {
   claim if succeeds { describes(source, result) }
 
   // Every valid function is accepted, and no other is.
@@ -97,7 +100,7 @@ pub fn parse(source: [u8]) -> Code {
   claim terminates
 
   function = json.decode_strict<Function>(source) catch e { fail Invalid { message: "{e}" } }
-  function.code() catch e {
+  read = function.code() catch e {
     message = match e {
       Invalid { message } => message
       code.Problem(:ends_outside(index)) => "regions[{index}] ends past the end of the code"
@@ -109,6 +112,8 @@ pub fn parse(source: [u8]) -> Code {
 
     fail Invalid { message }
   }
+
+  Input { code: read, names: function.order }
 }
 
 fn Function.code(self) -> Code {
@@ -135,16 +140,17 @@ fn Function.code(self) -> Code {
     Region { start: listed.start, end: listed.end, landing }
   })
 
-  Code(@layout(regions), regions)
+  Code(@layout(), regions)
 }
 
-fn Function.layout(self, regions: [Region]) -> Layout {
+fn Function.layout(self) -> Layout {
   claim succeeds == has_valid_blocks(self)
   claim if succeeds {
     has_blocks_of(result, self) and result.old_size() == size_of(self)
   }
 
-  var indexes = Map<Text, Size>()
+  var indexes = Map<Str, Size>()
+  indexes.reserve(@blocks.size)
   for index, block in @blocks {
     invariant every name, at in indexes { at < index and @blocks[at].name == name }
     invariant every at in 0..index { indexes.get(@blocks[at].name) == at }
@@ -158,11 +164,13 @@ fn Function.layout(self, regions: [Region]) -> Layout {
 
   order = @order.map(name => indexes.get(name)
     else fail Invalid { message: "the order has {json.quote(name)}, which isn't a block" })
-  blocks = List.filled_by(@blocks.size, index => {
-    Block { name: @blocks[index].name, size: @blocks[index].size, exit: @exit_of(index, indexes) }
-  })
+  var exits = Map<Size, Exit>()
+  for index in 0..@blocks.size {
+    if @exit_of(index, indexes) is some(exit) { exits[index] = exit }
+  }
 
-  Layout(blocks, order, regions) catch problem {
+  handlers = @regions.map(region => region.handler)
+  Layout(@blocks.map(block => block.size), order, exits, handlers) catch problem {
     message = match problem {
       :too_large => "the code has more than {max_code_size.with_commas()} instructions"
       :grows_too_large =>
@@ -176,7 +184,7 @@ fn Function.layout(self, regions: [Region]) -> Layout {
 }
 
 // `indexes` has each block's index by its name.
-fn Function.exit_of(self, index: Size, indexes: Map<Text, Size>) -> Exit {
+fn Function.exit_of(self, index: Size, indexes: Map<Str, Size>) -> Exit? {
   proved require index < @blocks.size
 
   block = @blocks[index]
@@ -192,7 +200,7 @@ fn Function.exit_of(self, index: Size, indexes: Map<Text, Size>) -> Exit {
     return :jumps(target)
   }
 
-  if not block.falls { return :unstated }
+  if not block.falls { return none }
   if block.size == 0 { fail invalid_block(block, "is empty, so it can't fall") }
   for next in index + 1..@blocks.size {
     if @blocks[next].size > 0 { return :falls(next) }
@@ -201,6 +209,6 @@ fn Function.exit_of(self, index: Size, indexes: Map<Text, Size>) -> Exit {
   fail invalid_block(block, "falls, but no block after it has any code")
 }
 
-fn invalid_block(block: ListedBlock, fault: Str) -> Invalid {
+fn invalid_block(block: Block, fault: Str) -> Invalid {
   Invalid { message: "block {json.quote(block.name)} {fault}" }
 }

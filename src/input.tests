@@ -18,9 +18,9 @@ fn refusal(part: Str, replacement: Str) -> Text {
 }
 
 test "it reads the blocks, the regions and the order" {
-  read = parse(sample)
-  expect read.layout.blocks == [Block { name: "a", size: 4 }, Block { name: "b", size: 2 }]
-  expect read.layout.order == [1, 0]
+  expect parse(sample).names == ["b", "a"]
+  read = parse(sample).code
+  expect read.layout.sizes == [4, 2] and read.layout.order == [1, 0]
   expect read.nesting.regions == [
     Region { start: 0, end: 3, landing: Landing { handler: 5, depth: 7 } },
     Region { start: 1, end: 2, landing: Landing { handler: 4, depth: 8 } },
@@ -39,9 +39,9 @@ test "it says what's wrong with the blocks or their order" {
 test "a block falls into the next one that has any code" {
   source = sample.replace(`"size": 4}`, `"size": 4, "falls": true}, {"name": "gap", "size": 0}`)
   read = parse(source.replace(`["b", "a"]`, `["b", "a", "gap"]`))
-  expect read.layout.blocks.map(block => block.exit) == [:falls(2), :unstated, :unstated]
-  expect parse(sample.replace(`"size": 2`, `"size": 2, "falls": false`)).layout.blocks
-    == parse(sample).layout.blocks
+  expect read.code.layout.exits == Map.of_pairs([(0, Exit.falls(2))])
+  expect parse(sample.replace(`"size": 2`, `"size": 2, "falls": false`)).code.layout.exits
+    .is_empty()
 }
 
 test "it says what's wrong with a block that falls" {
@@ -55,7 +55,7 @@ test "it says what's wrong with a block that falls" {
 test "a block may jump to any block that has code, even itself" {
   source = sample.replace(`"size": 4`, `"size": 4, "falls": false, "jumps_to": "b"`)
   read = parse(source.replace(`"size": 2`, `"size": 2, "jumps_to": "b"`))
-  expect read.layout.blocks.map(block => block.exit) == [:jumps(1), :jumps(1)]
+  expect read.code.layout.exits == Map.of_pairs([(0, Exit.jumps(1)), (1, Exit.jumps(1))])
 }
 
 test "it says what's wrong with a block that jumps" {
@@ -84,15 +84,21 @@ test "the new fields can't be null, repeated or of another type" {
 test "a dropped jump may be in a region, but the input's sizes still have to fit" {
   source =
     sample.replace(`"size": 4`, `"size": 4, "jumps_to": "b"`).replace(`["b", "a"]`, `["a", "b"]`)
-  expect parse(source.replace(`"end": 3`, `"end": 6`)).size() == 5
+  expect parse(source.replace(`"end": 3`, `"end": 6`)).code.size() == 5
   expect parse(source.replace(`"size": 4`, `"size": 4294967294`)) fails Invalid {
     message: "the code has more than 4,294,967,295 instructions",
   }
 }
 
+test "a jump is kept if it's the handler of an empty region" {
+  source = sample.replace(`"size": 2`, `"size": 2, "jumps_to": "a"`)
+  expect parse(source.replace(`"end": 3`, `"end": 0`)).code.layout.jumps[1] == :kept(0)
+  expect parse(source.replace(`"handler": 5`, `"handler": 4`)).code.layout.jumps[1] == :dropped
+}
+
 test "an added jump makes no room for a region or a handler" {
   source = sample.replace(`"size": 4`, `"size": 4, "falls": true`)
-  expect parse(source).size() == 7
+  expect parse(source).code.size() == 7
   expect parse(source.replace(`"end": 3`, `"end": 7`)) fails Invalid { .. }
   expect parse(source.replace(`"handler": 4`, `"handler": 6`)) fails Invalid { .. }
 }
@@ -212,7 +218,7 @@ test "names are refused only for a fault that they have, and otherwise accepted"
   order: Names,
 ) {
   expect_true_verdict(Function {
-    blocks: blocks.map(name => ListedBlock { name: similar_names[name], size: name }),
+    blocks: blocks.map(name => Block { name: similar_names[name], size: name }),
     regions: [],
     order: order.map(name => similar_names[name]),
   })
@@ -228,7 +234,7 @@ test "each list of three small regions is accepted, or refused with the right in
 
   choices.push(ListedRegion { start: 0, end: 1, handler: 4, depth: 0 })
   choices.push(ListedRegion { start: 1, end: 1, handler: 4, depth: 0 })
-  blocks: List<ListedBlock> = [ListedBlock { name: "a", size: 4 }]
+  blocks: List<Block> = [Block { name: "a", size: 4 }]
   for first in choices {
     for second in choices {
       for third in choices {

@@ -1,116 +1,122 @@
 // Decides what becomes of the jump at the end of each block, once the blocks are in a new order.
-import ./engine { Address, Region }
+// A block is known by its index in the old order, and `sizes` has each one's size in the input.
+import ./engine { Address, max_code_size }
 
-// How a block ended before the move. A block is known by its index in the old order.
-pub type Exit = unstated | falls(target: Size) | jumps(target: Size)
+// How a block went on to another before the move.
+pub type Exit = falls(target: Size) | jumps(target: Size)
 
-pub data Block { name: Text, size: Address, exit: Exit = :unstated }
+pub spec fn Exit.target(self) -> Size {
+  match self {
+    :falls(target) | :jumps(target) => target
+  }
+}
 
-pub spec fn total_size(blocks: [Block]) -> Int { blocks.sum(block => block.size) }
-
-pub spec fn has_code(blocks: [Block], index: Int) -> Bool {
-  blocks.get(index) is some(block) and block.size > 0
+pub spec fn has_code(sizes: [Address], block: Int) -> Bool {
+  sizes.get(block) is some(size) and size > 0
 }
 
 // True if no block that goes on to a target is empty, and nor is its target.
-pub spec fn has_valid_exits(blocks: [Block]) -> Bool {
-  every block in blocks {
-    if block.exit is :falls(target) | :jumps(target) { block.size > 0 and has_code(blocks, target) }
-  }
+pub spec fn are_valid(exits: Map<Size, Exit>, sizes: [Address]) -> Bool {
+  every block, exit in exits { has_code(sizes, block) and has_code(sizes, exit.target()) }
 }
 
-// What the move does at the end of a block.
-pub type Jump = absent | added(target: Size) | kept(target: Size) | dropped
+// What the move does at the end of a block. It's none if the block neither jumps nor gains a jump.
+pub type Jump = added(target: Size) | kept(target: Size) | dropped
 
 // How many instructions the block gains.
-pub spec fn Jump.growth(self) -> Int {
-  match self {
-    :absent | :kept(_) => 0
-    :added(_) => 1
-    :dropped => -1
+pub spec fn growth(jump: Jump?) -> Int {
+  match jump {
+    none | some(:kept(_)) => 0
+    some(:added(_)) => 1
+    some(:dropped) => -1
   }
 }
 
-pub fn Block.size_with(self, jump: Jump) -> Size {
-  proved require jump is not :dropped or @size > 0
-  claim result == @size + jump.growth()
+pub fn resized(size: Address, jump: Jump?) -> Address {
+  proved require 0 <= size + growth(jump) <= max_code_size
+  claim result == size + growth(jump)
 
-  if jump is :added(_) { @size + 1 } else if jump is :dropped { @size - 1 } else { @size }
+  if jump is some(:added(_)) { size + 1 } else if jump is some(:dropped) { size - 1 } else { size }
 }
 
 // True if `next` is the first block after `block` in the order whose size in the input isn't 0.
-pub spec fn is_followed_by(blocks: [Block], order: [Size], block: Int, next: Int) -> Bool {
-  has_code(blocks, next) and any first in 0..order.size {
+pub spec fn is_followed_by(sizes: [Address], order: [Size], block: Int, next: Int) -> Bool {
+  has_code(sizes, next) and any first in 0..order.size {
     order[first] == block and any second in first + 1..order.size {
-      order[second] == next and every at in first + 1..second { not has_code(blocks, order[at]) }
+      order[second] == next and every at in first + 1..second { not has_code(sizes, order[at]) }
     }
   }
 }
 
-pub spec fn is_handler(regions: [Region], address: Int) -> Bool {
-  any region in regions { region.landing.handler == address }
+// True if the block's last instruction is one of the handlers.
+pub spec fn ends_in_handler(sizes: [Address], handlers: [u32], block: Int) -> Bool {
+  0 <= block < sizes.size and any handler in handlers { handler == sizes[..block + 1].sum() - 1 }
 }
 
-// The rule for each block.
-pub spec fn right_jump(blocks: [Block], order: [Size], regions: [Region], index: Int) -> Jump {
-  block = blocks.get(index) else return :absent
-  match block.exit {
-    :unstated => :absent
-    :falls(target) => if is_followed_by(blocks, order, index, target) {
-      :absent
+// The rule for a block that has this exit.
+pub spec fn right_jump(
+  sizes: [Address],
+  order: [Size],
+  handlers: [u32],
+  block: Int,
+  exit: Exit?,
+) -> Jump? {
+  match try exit {
+    :falls(target) => if is_followed_by(sizes, order, block, target) {
+      none
     } else {
       :added(target)
     }
     :jumps(target) => {
-      address = total_size(blocks[..index + 1]) - 1
-      is_useless = is_followed_by(blocks, order, index, target) and not is_handler(regions, address)
-      if is_useless { :dropped } else { :kept(target) }
+      runs_on = is_followed_by(sizes, order, block, target)
+      if runs_on and not ends_in_handler(sizes, handlers, block) { :dropped } else { :kept(target) }
     }
   }
 }
 
-// Returns each block's jump, in the old order. `positions` has each block's index in `order`, and
+// Returns the jump of each block that has one. `positions` has each block's index in `order`, and
 // `old_starts` has each one's old address, and then the size of them all.
 pub fn plan(
-  blocks: [Block],
+  sizes: [Address],
   order: [Size],
-  regions: [Region],
+  exits: Map<Size, Exit>,
+  handlers: [u32],
   positions: [Size],
   old_starts: [Address],
-) -> List<Jump> {
-  proved require positions.size == blocks.size and old_starts.size == blocks.size + 1
+) -> Map<Size, Jump> {
+  proved require are_valid(exits, sizes)
+  proved require positions.size == sizes.size and old_starts.size == sizes.size + 1
   proved require every position, block in order { positions.get(block) == position }
   proved require every block, position in positions { order.get(position) == block }
-  proved require every index, start in old_starts { start == total_size(blocks[..index]) }
-  claim result.size == blocks.size
-  claim every index, jump in result { jump == right_jump(blocks, order, regions, index) }
-
-  // A function with no jumps doesn't pay for the set.
-  var handlers = Set<Int>()
-  if blocks.any(block => block.exit is :jumps(_)) {
-    for region in regions { _ = handlers.add(region.landing.handler) }
+  proved require every block, start in old_starts { start == sizes[..block].sum() }
+  claim every block: Size {
+    result.get(block) == right_jump(sizes, order, handlers, block, exits.get(block))
   }
 
-  List<Jump>.filled_by(blocks.size, index => match blocks[index].exit {
-    :unstated => :absent
-    :falls(target) => if follower(blocks, order, positions[index]) == target {
-      :absent
-    } else {
-      :added(target)
+  var jumps = Map<Size, Jump>()
+  if exits.is_empty() { return jumps }  // Such a function doesn't pay for the set.
+
+  handler_set = Set.of(handlers)
+  for block, exit in exits {
+    next = follower(sizes, order, positions[block])
+    match exit {
+      :falls(target) => if next != target { jumps[block] = :added(target) }
+      :jumps(target) => {
+        is_needed = next != target or handler_set.has(u32(old_starts[block + 1] - 1))
+        jumps[block] = if is_needed { :kept(target) } else { :dropped }
+      }
     }
-    :jumps(target) => {
-      runs_on = follower(blocks, order, positions[index]) == target
-      if runs_on and not handlers.has(old_starts[index + 1] - 1) { :dropped } else { :kept(target) }
-    }
-  })
+  }
+
+  jumps
 }
 
 // Only a block with code asks for its follower, so no run of empty blocks is searched twice.
-fn follower(blocks: [Block], order: [Size], position: Size) -> Size? {
-  proved require position < order.size and every block in order { block < blocks.size }
+fn follower(sizes: [Address], order: [Size], position: Size) -> Size? {
+  proved require position < order.size and every block in order { block < sizes.size }
 
   for at in position + 1..order.size {
-    if blocks[order[at]].size > 0 { return order[at] }
+    if sizes[order[at]] > 0 { return order[at] }
   }
 
   none

@@ -1,41 +1,51 @@
 // Maps addresses between the old order of a function's blocks and the new one.
-import ./engine { Address, Region, max_code_size }
-import ./jumps { Block, Jump, has_valid_exits, plan, right_jump, total_size }
+import ./engine { Address, max_code_size }
+import ./jumps { Exit, Jump, are_valid, growth, has_code, plan, resized, right_jump }
 
 // A block is known by its index in the old order.
 pub type Problem = too_large | grows_too_large | repeated(block: Size) | left_out(block: Size)
 
-// `blocks` and `jumps` are in the old order, and `order` has their indexes in the new one.
+// `sizes` has each block's size in the old order, and `order` has their indexes in the new one.
+// `exits` and `jumps` only have the blocks that have one, so other blocks cost nothing.
 // Each list of starts ends with the size of the whole function.
 pub type Layout {
-  pub readonly blocks: List<Block>,
+  pub readonly sizes: List<Address>,
   pub readonly order: List<Size>,
-  pub readonly jumps: List<Jump>,
+  pub readonly exits: Map<Size, Exit>,
+  pub readonly jumps: Map<Size, Jump>,
   pub readonly old_starts: List<Address>,
   pub readonly new_starts: List<Address>,
   positions: List<Size>,  // Each block's index in `order`.
 }
   // Every block is placed exactly once.
-  claim @order.size == @blocks.size and @positions.size == @blocks.size
+  claim @order.size == @sizes.size and @positions.size == @sizes.size
   claim every position, block in @order { @positions.get(block) == position }
   claim every block, position in @positions { @order.get(position) == block }
-  claim has_valid_exits(@blocks) and @jumps.size == @blocks.size
-  claim every index, jump in @jumps { jump is not :dropped or @blocks[index].size > 0 }
-  // In each order, the blocks follow one another from address 0. Only its jump changes a block's
-  // size.
-  claim @old_starts.size == @blocks.size + 1 and @new_starts.size == @blocks.size + 1
-  claim @old_starts[0] == 0 and @new_starts[0] == 0
-  claim every index, block in @blocks { @old_starts[index + 1] == @old_starts[index] + block.size }
-  claim every position, block in @order {
-    @new_starts[position + 1]
-      == @new_starts[position] + @blocks[block].size + @jumps[block].growth()
+  // An empty block has no exit and no jump, and isn't a target.
+  claim are_valid(@exits, @sizes)
+  claim every block, jump in @jumps {
+    has_code(@sizes, block)
+      and if jump is :added(target) | :kept(target) { has_code(@sizes, target) }
   }
-  claim @old_starts[@blocks.size] == total_size(@blocks)
+  // In each order, the blocks follow one another from address 0. Only a jump changes a size.
+  claim @old_starts.size == @sizes.size + 1 and @new_starts.size == @sizes.size + 1
+  claim @old_starts[0] == 0 and @new_starts[0] == 0
+  claim every block, size in @sizes { @old_starts[block + 1] == @old_starts[block] + size }
+  claim every position, block in @order {
+    @new_starts[position + 1] == @new_starts[position] + @sizes[block] + growth(@jumps.get(block))
+  }
+  claim @old_starts[@sizes.size] == @sizes.sum()
 
 // How many instructions the function has once the rule for jumps has been followed.
-pub spec fn final_size(blocks: [Block], order: [Size], regions: [Region]) -> Int {
-  range_list(0, blocks.size).sum(
-    index => (blocks.get(index)?.size else 0) + right_jump(blocks, order, regions, index).growth()
+pub spec fn final_size(
+  sizes: [Address],
+  order: [Size],
+  exits: Map<Size, Exit>,
+  handlers: [u32],
+) -> Int {
+  range_list(0, sizes.size).sum(
+    block => (sizes.get(block) else 0)
+      + growth(right_jump(sizes, order, handlers, block, exits.get(block)))
   )
 }
 
@@ -45,29 +55,41 @@ pub spec fn is_repeated(order: [Size], block: Int) -> Bool {
   }
 }
 
-// True if just the right jumps have been added and dropped, for a function with these regions.
-pub spec fn Layout.has_right_jumps(self, regions: [Region]) -> Bool {
-  every index, jump in @jumps { jump == right_jump(@blocks, @order, regions, index) }
+// True if just the right jumps have been added and dropped, for a function with these handlers.
+pub spec fn Layout.has_right_jumps(self, handlers: [u32]) -> Bool {
+  every block: Size {
+    @jumps.get(block) == right_jump(@sizes, @order, handlers, block, @exits.get(block))
+  }
 }
 
-// It needs the regions because a jump that's a handler is never dropped.
-pub fn Layout.new(take blocks: List<Block>, order: [Size], regions: [Region] = []) -> Layout {
-  require every block in order { block < blocks.size }
-  proved require has_valid_exits(blocks)
-  claim if succeeds { result.blocks == old blocks and result.order == order }
-  claim if succeeds { result.has_right_jumps(regions) }
-  claim if succeeds { result.size() == final_size(old blocks, order, regions) }
+// `handlers` has every handler's old address, since a jump that's one of them is never dropped.
+pub fn Layout.new(
+  sizes: [Address],
+  order: [Size],
+  exits: Map<Size, Exit> = Map(),
+  handlers: [u32] = [],
+) -> Layout {
+  require every block in order { block < sizes.size }
+  proved require are_valid(exits, sizes)
+  claim if succeeds {
+    result.sizes == sizes and result.order == order and identical(result.exits, exits)
+  }
+
+  claim if succeeds { result.has_right_jumps(handlers) }
+  claim if succeeds { result.size() == final_size(sizes, order, exits, handlers) }
 
   // It's only refused for a fault that it has.
-  claim if fails Problem.too_large { total_size(old blocks) > 4_294_967_295 }
-  claim if fails Problem.grows_too_large { final_size(old blocks, order, regions) > 4_294_967_295 }
-  claim if fails Problem.repeated(block) { is_repeated(order, block) }
-  claim if fails Problem.left_out(block) { block < old blocks.size and not order.has(block) }
+  claim if fails Problem.too_large { sizes.sum() > 4_294_967_295 }
+  claim if fails Problem.grows_too_large {
+    final_size(sizes, order, exits, handlers) > 4_294_967_295
+  }
 
-  positions = positions_in(order, blocks.size)
-  old_starts = starts_of(blocks.map(block => block.size)) else fail Problem.too_large
-  jumps = plan(blocks, order, regions, positions, old_starts)
-  sizes = List<Size>.filled_by(blocks.size, index => blocks[index].size_with(jumps[index]))
+  claim if fails Problem.repeated(block) { is_repeated(order, block) }
+  claim if fails Problem.left_out(block) { block < sizes.size and not order.has(block) }
+
+  positions = positions_in(order, sizes.size)
+  old_starts = starts_of(sizes) else fail Problem.too_large
+  jumps = plan(sizes, order, exits, handlers, positions, old_starts)
 
   // Both orders have the same blocks, so the final sizes add up to the same in either.
   prove every block in 0..sizes.size { order.count_of(block) == 1 }
@@ -78,28 +100,33 @@ pub fn Layout.new(take blocks: List<Block>, order: [Size], regions: [Region] = [
 
   prove is_permutation(order, range_list(0, sizes.size))
   proof permutation_size(order, range_list(0, sizes.size))
-  proof permutation_sum(order, range_list(0, sizes.size), block => sizes.get(block) else 0)
-  new_starts = starts_of(order.map(block => sizes[block])) else fail Problem.grows_too_large
-  Layout { blocks, order, jumps, old_starts, new_starts, positions }
+  proof permutation_sum(
+    order,
+    range_list(0, sizes.size),
+    block => (sizes.get(block) else 0) + growth(jumps.get(block)),
+  )
+  new_starts = starts_of(order.map(block => resized(sizes[block], jumps.get(block))))
+    else fail Problem.grows_too_large
+  Layout { sizes, order, exits, jumps, old_starts, new_starts, positions }
 }
 
 // How many instructions the function had before the move.
 pub fn Layout.old_size(self) -> Address {
-  claim result == total_size(@blocks)
+  claim result == @sizes.sum()
 
-  @old_starts[@blocks.size]
+  @old_starts[@sizes.size]
 }
 
 // How many instructions it has now.
 pub fn Layout.size(self) -> Address {
-  claim result == @new_starts[@blocks.size]
+  claim result == @new_starts[@sizes.size]
 
-  @new_starts[@blocks.size]
+  @new_starts[@sizes.size]
 }
 
 // Where a block now starts.
 pub fn Layout.start_of(self, block: Size) -> Address {
-  proved require block < @blocks.size
+  proved require block < @sizes.size
   claim every position, placed in @order {
     if placed == block { result == @new_starts[position] }
   }
@@ -112,7 +139,7 @@ pub fn Layout.start_of(self, block: Size) -> Address {
 pub spec fn Layout.moves(self, from: Int, to: Int) -> Bool {
   any position, block in @order {
     offset = to - @new_starts[position]
-    0 <= offset < @blocks[block].size
+    0 <= offset < @sizes[block]
       and to < @new_starts[position + 1]
       and from == @old_starts[block] + offset
   }
@@ -126,7 +153,7 @@ pub spec fn Layout.is_dropped_jump(self, address: Int) -> Bool {
 // `address` is a new one.
 pub spec fn Layout.is_added_jump(self, address: Int) -> Bool {
   any position, block in @order {
-    @jumps[block] is :added(_) and address == @new_starts[position + 1] - 1
+    @jumps.get(block) is some(:added(_)) and address == @new_starts[position + 1] - 1
   }
 }
 
@@ -192,7 +219,7 @@ fn index_at(starts: [Address], address: Address) -> Size {
 }
 
 // Returns none if the sizes don't fit in one function.
-fn starts_of(sizes: [Size]) -> List<Address>? {
+fn starts_of(sizes: [Address]) -> List<Address>? {
   claim (result is none) == (sizes.sum() > max_code_size)
   claim if result is some(found) {
     found.size == sizes.size + 1

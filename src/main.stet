@@ -7,26 +7,24 @@ import io
 import json
 import system
 import ./check
-import ./code { Code }
 import ./encoding { encodes }
 import ./engine { Engine, Entry, Landing }
-import ./input
-import ./layout { Layout }
+import ./input { Input }
 import ./writer
 
 // A table is only saved or listed once its very bytes have passed the check.
 claim before io.save(_, saved) {
   any encoding.verify(entries, encoded) returned _ {
-    saved == encoded and any writer.write(code) returned _ { is_checked(code, entries, saved) }
+    saved == encoded and any input.parse(_) returned parsed { is_checked(parsed, entries, saved) }
   }
 }
 
 claim before io.write_stdout(printed) {
   any encoding.verify(entries, encoded) returned _ {
-    any writer.write(code) returned _ {
-      is_checked(code, entries, encoded)
+    any input.parse(_) returned parsed {
+      is_checked(parsed, entries, encoded)
         and (printed == lines_for(entries)
-          or printed == layout_lines_for(code.layout) + lines_for(entries))
+          or printed == layout_lines_for(parsed) + lines_for(entries))
     }
   }
 }
@@ -34,14 +32,14 @@ claim before io.write_stdout(printed) {
 claim never uses files except [io.read, io.is_same_file, io.save]
 claim never uses Stdout except [cli.read, cli.report, io.write_stdout]
 
-// True if the code is the function that was read, the bytes are just the writer's entries for it,
+// True if `parsed` is the function that was read, the bytes are just the writer's entries for it,
 // and the Rust lookup has given the right answer from them at every instruction.
-spec fn is_checked(code: Code, entries: [Entry], encoded: [u8]) -> Bool {
+spec fn is_checked(parsed: Input, entries: [Entry], encoded: [u8]) -> Bool {
   encodes(encoded, entries) and any io.read(_, _) returned source {
-    input.describes(source, code)
-      and check.verify(code, encoded) returned _
+    input.describes(source, parsed)
+      and check.verify(parsed.code, encoded) returned _
       and any writer.write(given) returned written {
-        identical(given, code) and written.entries == entries
+        identical(given, parsed.code) and written.entries == entries
       }
   }
 }
@@ -55,16 +53,16 @@ spec fn lines_for(entries: [Entry]) -> [u8] {
 }
 
 // A line for each block, in the new order, and nothing else.
-spec fn layout_lines_for(layout: Layout) -> [u8] {
+spec fn layout_lines_for(parsed: Input) -> [u8] {
+  layout = parsed.code.layout
   range_list(0, layout.order.size).flat_map(position => {
-    block = layout.order[position]
-    name = json.quote(layout.blocks[block].name)
+    name = json.quote(parsed.names[position])
     range = "{layout.new_starts[position]}..{layout.new_starts[position + 1]}"
-    match layout.jumps[block] {
-      :absent => "block {name} {range}\n".bytes
-      :added(target) => "block {name} {range}, jump added to {layout.start_of(target)}\n".bytes
-      :kept(target) => "block {name} {range}, jump kept to {layout.start_of(target)}\n".bytes
-      :dropped => "block {name} {range}, jump dropped\n".bytes
+    match layout.jumps.get(layout.order[position]) {
+      none => "block {name} {range}\n".bytes
+      some(:added(to)) => "block {name} {range}, jump added to {layout.start_of(to)}\n".bytes
+      some(:kept(to)) => "block {name} {range}, jump kept to {layout.start_of(to)}\n".bytes
+      some(:dropped) => "block {name} {range}, jump dropped\n".bytes
     }
   })
 }
@@ -123,11 +121,11 @@ fn run(options: Options) {
     any encoding.verify(entries, encoded) returned _ {
       io.write_stdout.calls.size == 1
         and any io.write_stdout(printed) returned _ {
-          any check.verify(code, checked) returned _ {
-            checked == encoded
+          any input.parse(_) returned parsed {
+            check.verify(parsed.code, encoded) returned _
               and printed
                 == if options.layout {
-                  layout_lines_for(code.layout) + lines_for(entries)
+                  layout_lines_for(parsed) + lines_for(entries)
                 } else {
                   lines_for(entries)
                 }
@@ -141,36 +139,36 @@ fn run(options: Options) {
 
   if options.out is some(out) { refuse_shared_file(out.path(), options.function.path()) }
 
-  code = input.parse(io.read(options.function.path()))
-  entries = writer.write(code).entries
+  parsed = input.parse(io.read(options.function.path()))
+  entries = writer.write(parsed.code).entries
   encoded = Engine.encode(entries)
-  check.verify(code, encoded)
+  check.verify(parsed.code, encoded)
   encoding.verify(entries, encoded)
 
   if options.out is some(out) { io.save(out.path(), encoded) }
   io.write_stdout(
-    if options.layout { layout_listing(code.layout) + listing(entries) } else { listing(entries) }
+    if options.layout { layout_listing(parsed) + listing(entries) } else { listing(entries) }
   )
 }
 
-fn layout_listing(layout: Layout) -> Text {
-  claim result.bytes == layout_lines_for(layout)
+fn layout_listing(parsed: Input) -> Text {
+  claim result.bytes == layout_lines_for(parsed)
 
-  List.filled_by(layout.order.size, position => block_line(layout, position)).join("")
+  List.filled_by(parsed.names.size, position => block_line(parsed, position)).join("")
 }
 
-fn block_line(layout: Layout, position: Size) -> Text {
-  proved require position < layout.order.size
+fn block_line(parsed: Input, position: Size) -> Text {
+  proved require position < parsed.names.size
 
-  block = layout.order[position]
-  jump = match layout.jumps[block] {
-    :absent => ""
-    :added(target) => ", jump added to {layout.start_of(target)}"
-    :kept(target) => ", jump kept to {layout.start_of(target)}"
-    :dropped => ", jump dropped"
+  layout = parsed.code.layout
+  jump = match layout.jumps.get(layout.order[position]) {
+    none => ""
+    some(:added(target)) => ", jump added to {layout.start_of(target)}"
+    some(:kept(target)) => ", jump kept to {layout.start_of(target)}"
+    some(:dropped) => ", jump dropped"
   }
 
-  name = json.quote(layout.blocks[block].name)
+  name = json.quote(parsed.names[position])
   "block {name} {layout.new_starts[position]}..{layout.new_starts[position + 1]}{jump}\n"
 }
 

@@ -171,7 +171,7 @@ test "a table that fails its check is neither saved nor listed" {
     == ["range-table: the check failed at 1: found no handler; expected handler 9, depth 0"]
 }
 
-fn cold_block_entries() -> List<Entry> { writer.write(input.parse(cold_block)).entries }
+fn cold_block_entries() -> List<Entry> { writer.write(input.parse(cold_block).code).entries }
 
 test "a table with extra bytes is neither saved nor listed, though every lookup is right" {
   landing = Landing { handler: 0, depth: 0 }

@@ -3,8 +3,7 @@
 import json
 import random
 import ./code { Code }
-import ./engine { Address, Entry, Landing, Region }
-import ./jumps { Block }
+import ./engine { Entry, Landing, Region }
 import ./layout { Layout }
 
 // There are few handlers and depths, so that different regions often share them.
@@ -163,16 +162,11 @@ pub fn Model.layout_lines(self, order: [Size], scale: u32) -> Text {
   lines
 }
 
-// A layout of blocks that have these sizes, for tests in which nothing else about them matters.
-pub fn plain_layout(sizes: [Address], order: [Size]) -> Layout {
-  Layout(List.filled_by(sizes.size, index => Block { name: "b{index}", size: sizes[index] }), order)
-}
-
 // The same function, as the real program takes it. Only `source` can say how its blocks end.
 pub fn Model.code(self, order: [Size]) -> Code {
   require every link in @links { link is none }
 
-  Code(plain_layout(@blocks.map(block => block.size), order), @regions)
+  Code(Layout(@blocks.map(block => block.size), order), @regions)
 }
 
 // The same function as a user would write it, with each instruction stretched into `scale` of them.
