@@ -1,6 +1,6 @@
 // A function whose blocks have moved, and where an error at each of its instructions has to go.
 import ./engine { Address, Landing, Region }
-import ./layout { Layout }
+import ./layout { Layout, handlers_are_kept }
 import ./nesting { Crossing, Nesting, crosses, encloses, is_innermost }
 
 // Each case holds the index of the region that's at fault.
@@ -41,12 +41,13 @@ pub fn Code.new(take layout: Layout, regions: [Region]) -> Code {
     if region.landing.handler >= layout.old_size() { fail Problem.handler_outside(index) }
   }
 
+  proof handlers_are_kept(layout, handlers_of(regions))
   Code { layout, nesting: Nesting(regions) }
 }
 
 // How many instructions the final code has.
 pub fn Code.size(self) -> Address {
-  claim result == @layout.new_starts[@layout.sizes.size]
+  claim result == @layout.total_size()
 
   @layout.size()
 }

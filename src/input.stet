@@ -2,8 +2,8 @@
 import json { Json }
 import ./code { Code }
 import ./engine { Address, Landing, Region, max_code_size }
-import ./jumps { Exit }
-import ./layout { Layout }
+import ./jumps { Exit, are_valid, growth, right_jump }
+import ./layout { Layout, final_size }
 import ./nesting
 
 // `names` has the blocks' names, in the new order.
@@ -35,6 +35,23 @@ spec fn has_blocks_of(layout: Layout, function: Function) -> Bool {
     }
 }
 
+spec fn index_of(function: Function, name: Str) -> Size? {
+  function.blocks.find_where(block => block.name == name)
+}
+
+// A block jumps to the one that it names, or falls into the next one that isn't empty.
+spec fn listed_exit(function: Function, index: Size) -> Exit? {
+  opaque
+  block = try function.blocks.get(index)
+  if block.jumps_to is some(name) { return :jumps(try index_of(function, name)) }
+  if not block.falls { return none }
+  :falls(index + 1 + try function.blocks[index + 1..].find_where(next => next.size > 0))
+}
+
+spec fn has_exits_of(layout: Layout, function: Function) -> Bool {
+  every index: Size { layout.exits.get(index) == listed_exit(function, index) }
+}
+
 spec fn has_regions_of(regions: [Region], function: Function) -> Bool {
   regions.size == function.regions.size and every index, listed in function.regions {
     regions[index].start == listed.start
@@ -44,13 +61,14 @@ spec fn has_regions_of(regions: [Region], function: Function) -> Bool {
   }
 }
 
-// True if the input has just the blocks, the order and the regions that the source lists, each with
+// True if the input has just the blocks, exits, order and regions that the source lists, each with
 // the same numbers and at the same index.
 pub spec fn describes(source: [u8], input: Input) -> Bool {
   any function: Function {
     says(source, function)
       and input.names == function.order
       and has_blocks_of(input.code.layout, function)
+      and has_exits_of(input.code.layout, function)
       and has_regions_of(input.code.nesting.regions, function)
   }
 }
@@ -73,6 +91,39 @@ spec fn has_valid_blocks(function: Function) -> Bool {
     and every name in names { function.order.has(name) }
 }
 
+// True if the block does at most one of falling and jumping, and only from code to code.
+spec fn has_valid_exit(function: Function, index: Int) -> Bool {
+  opaque
+  blocks = function.blocks
+  block = blocks.get(index) else return false
+  if block.jumps_to is some(name) {
+    not block.falls
+      and block.size > 0
+      and any target in blocks { target.name == name and target.size > 0 }
+  } else {
+    not block.falls
+      or (block.size > 0 and any next in index + 1..blocks.size { blocks[next].size > 0 })
+  }
+}
+
+// The size of the code, with the jumps that this order adds and without those that it drops.
+spec fn final_size_of(function: Function) -> Int {
+  opaque
+  sizes = function.blocks.map(block => block.size)
+  order = function.order.map(name => index_of(function, name) else 0)
+  handlers = function.regions.map(region => region.handler)
+  range_list(0, sizes.size).sum(index => {
+    exit = if Size.of(index) is some(block) { listed_exit(function, block) } else { none }
+    (sizes.get(index) else 0) + growth(right_jump(sizes, order, handlers, index, exit))
+  })
+}
+
+spec fn has_valid_layout(function: Function) -> Bool {
+  has_valid_blocks(function)
+    and every index in 0..function.blocks.size { has_valid_exit(function, index) }
+    and final_size_of(function) <= 4_294_967_295
+}
+
 spec fn crosses(first: ListedRegion, second: ListedRegion) -> Bool {
   first.start < second.start < first.end < second.end
 }
@@ -92,7 +143,7 @@ pub fn parse(source: [u8]) -> Input {
   // Every valid function is accepted, and no other is.
   claim every function: Function {
     if says(source, function) {
-      succeeds == (has_valid_blocks(function) and has_valid_regions(function))
+      succeeds == (has_valid_layout(function) and has_valid_regions(function))
     }
   }
 
@@ -117,9 +168,11 @@ pub fn parse(source: [u8]) -> Input {
 }
 
 fn Function.code(self) -> Code {
-  claim succeeds == (has_valid_blocks(self) and has_valid_regions(self))
+  claim succeeds == (has_valid_layout(self) and has_valid_regions(self))
   claim if succeeds {
-    has_blocks_of(result.layout, self) and has_regions_of(result.nesting.regions, self)
+    has_blocks_of(result.layout, self)
+      and has_exits_of(result.layout, self)
+      and has_regions_of(result.nesting.regions, self)
   }
 
   // A refusal names a region that has that fault, by its index in the input.
@@ -144,9 +197,15 @@ fn Function.code(self) -> Code {
 }
 
 fn Function.layout(self) -> Layout {
-  claim succeeds == has_valid_blocks(self)
+  claim succeeds == has_valid_layout(self)
   claim if succeeds {
-    has_blocks_of(result, self) and result.old_size() == size_of(self)
+    has_blocks_of(result, self)
+      and has_exits_of(result, self)
+      and result.old_size() == size_of(self)
+  }
+
+  claim if succeeds {
+    result.has_right_jumps(@regions.map(region => region.handler))
   }
 
   var indexes = Map<Str, Size>()
@@ -164,13 +223,12 @@ fn Function.layout(self) -> Layout {
 
   order = @order.map(name => indexes.get(name)
     else fail Invalid { message: "the order has {json.quote(name)}, which isn't a block" })
-  var exits = Map<Size, Exit>()
-  for index in 0..@blocks.size {
-    if @exit_of(index, indexes) is some(exit) { exits[index] = exit }
-  }
-
+  sizes = @blocks.map(block => block.size)
+  prove sizes.sum() == size_of(self)
+  exits = @exits(indexes)
   handlers = @regions.map(region => region.handler)
-  Layout(@blocks.map(block => block.size), order, exits, handlers) catch problem {
+  proof has_final_size(self, sizes, order, exits, handlers)
+  Layout(sizes, order, exits, handlers) catch problem {
     message = match problem {
       :too_large => "the code has more than {max_code_size.with_commas()} instructions"
       :grows_too_large =>
@@ -183,9 +241,60 @@ fn Function.layout(self) -> Layout {
   }
 }
 
-// `indexes` has each block's index by its name.
+proof fn has_final_size(
+  function: Function,
+  sizes: [Address],
+  order: [Size],
+  exits: Map<Size, Exit>,
+  handlers: [u32],
+) {
+  require sizes == function.blocks.map(block => block.size)
+  require order == function.order.map(name => index_of(function, name) else 0)
+  require handlers == function.regions.map(region => region.handler)
+  require every index: Size { exits.get(index) == listed_exit(function, index) }
+  claim final_size(sizes, order, exits, handlers) == final_size_of(function)
+}
+
+// True if the map has each block's index by its name, and nothing else.
+spec fn is_index(indexes: Map<Str, Size>, blocks: [Block]) -> Bool {
+  every name, at in indexes { at < blocks.size and blocks[at].name == name }
+    and every at, block in blocks { indexes.get(block.name) == at }
+}
+
+fn Function.exits(self, indexes: Map<Str, Size>) -> Map<Size, Exit> {
+  proved require is_index(indexes, @blocks)
+  claim succeeds == every index in 0..@blocks.size { has_valid_exit(self, index) }
+  claim if succeeds {
+    every index: Size { result.get(index) == listed_exit(self, index) }
+  }
+
+  claim if succeeds { are_valid(result, @blocks.map(block => block.size)) }
+
+  var exits = Map<Size, Exit>()
+  for index in 0..@blocks.size {
+    invariant every at in 0..index { has_valid_exit(self, at) }
+    invariant every at: Size {
+      exits.get(at) == if at < index { listed_exit(self, at) } else { none }
+    }
+
+    invariant are_valid(exits, @blocks.map(block => block.size))
+
+    if @exit_of(index, indexes) is some(exit) { exits[index] = exit }
+  }
+
+  exits
+}
+
 fn Function.exit_of(self, index: Size, indexes: Map<Str, Size>) -> Exit? {
-  proved require index < @blocks.size
+  proved require index < @blocks.size and is_index(indexes, @blocks)
+  claim succeeds == has_valid_exit(self, index)
+  claim if succeeds { result == listed_exit(self, index) }
+  claim if succeeds and result is some(exit) {
+    @blocks[index].size > 0
+      and exit.target() < @blocks.size
+      and @blocks[exit.target()].size > 0
+      and (exit is :jumps(_) or index < exit.target())
+  }
 
   block = @blocks[index]
   if block.jumps_to is some(name) {

@@ -15,9 +15,13 @@ pub spec fn has_code(sizes: [Address], block: Int) -> Bool {
   sizes.get(block) is some(size) and size > 0
 }
 
-// True if no block that goes on to a target is empty, and nor is its target.
+// True if no block that goes on to a target is empty, nor is its target, and none falls backward.
 pub spec fn are_valid(exits: Map<Size, Exit>, sizes: [Address]) -> Bool {
-  every block, exit in exits { has_code(sizes, block) and has_code(sizes, exit.target()) }
+  every block, exit in exits {
+    has_code(sizes, block)
+      and has_code(sizes, exit.target())
+      and (exit is :jumps(_) or block < exit.target())
+  }
 }
 
 // What the move does at the end of a block. It's none if the block neither jumps nor gains a jump.
@@ -41,6 +45,7 @@ pub fn resized(size: Address, jump: Jump?) -> Address {
 
 // True if `next` is the first block after `block` in the order whose size in the input isn't 0.
 pub spec fn is_followed_by(sizes: [Address], order: [Size], block: Int, next: Int) -> Bool {
+  opaque
   has_code(sizes, next) and any first in 0..order.size {
     order[first] == block and any second in first + 1..order.size {
       order[second] == next and every at in first + 1..second { not has_code(sizes, order[at]) }
@@ -50,6 +55,7 @@ pub spec fn is_followed_by(sizes: [Address], order: [Size], block: Int, next: In
 
 // True if the block's last instruction is one of the handlers.
 pub spec fn ends_in_handler(sizes: [Address], handlers: [u32], block: Int) -> Bool {
+  opaque
   0 <= block < sizes.size and any handler in handlers { handler == sizes[..block + 1].sum() - 1 }
 }
 
@@ -98,10 +104,21 @@ pub fn plan(
 
   handler_set = Set.of(handlers)
   for block, exit in exits {
+    invariant every each: Size {
+      jumps.get(each)
+        == if _rest.has(each) {
+          none
+        } else {
+          right_jump(sizes, order, handlers, each, exits.get(each))
+        }
+    }
+
     next = follower(sizes, order, positions[block])
     match exit {
       :falls(target) => if next != target { jumps[block] = :added(target) }
       :jumps(target) => {
+        prove handler_set.has(u32(old_starts[block + 1] - 1))
+          == ends_in_handler(sizes, handlers, block)
         is_needed = next != target or handler_set.has(u32(old_starts[block + 1] - 1))
         jumps[block] = if is_needed { :kept(target) } else { :dropped }
       }
@@ -114,6 +131,13 @@ pub fn plan(
 // Only a block with code asks for its follower, so no run of empty blocks is searched twice.
 fn follower(sizes: [Address], order: [Size], position: Size) -> Size? {
   proved require position < order.size and every block in order { block < sizes.size }
+  proved require every second in 0..order.size {
+    every first in 0..second { order[first] != order[second] }
+  }
+
+  claim every next: Size {
+    (result == next) == is_followed_by(sizes, order, order[position], next)
+  }
 
   for at in position + 1..order.size {
     if sizes[order[at]] > 0 { return order[at] }

@@ -1,6 +1,9 @@
 // Maps addresses between the old order of a function's blocks and the new one.
 import ./engine { Address, max_code_size }
-import ./jumps { Exit, Jump, are_valid, growth, has_code, plan, resized, right_jump }
+import ./jumps {
+  Exit, Jump, are_valid, ends_in_handler, growth, has_code, is_followed_by, plan, resized,
+  right_jump,
+}
 
 // A block is known by its index in the old order.
 pub type Problem = too_large | grows_too_large | repeated(block: Size) | left_out(block: Size)
@@ -34,6 +37,7 @@ pub type Layout {
   claim every position, block in @order {
     @new_starts[position + 1] == @new_starts[position] + @sizes[block] + growth(@jumps.get(block))
   }
+  claim every block, start in @old_starts { start == @sizes[..block].sum() }
   claim @old_starts[@sizes.size] == @sizes.sum()
 
 // How many instructions the function has once the rule for jumps has been followed.
@@ -43,10 +47,17 @@ pub spec fn final_size(
   exits: Map<Size, Exit>,
   handlers: [u32],
 ) -> Int {
-  range_list(0, sizes.size).sum(
-    block => (sizes.get(block) else 0)
-      + growth(right_jump(sizes, order, handlers, block, exits.get(block)))
-  )
+  range_list(0, sizes.size).sum(block => final_block_size(sizes, order, exits, handlers, block))
+}
+
+pub spec fn final_block_size(
+  sizes: [Address],
+  order: [Size],
+  exits: Map<Size, Exit>,
+  handlers: [u32],
+  block: Int,
+) -> Int {
+  (sizes.get(block) else 0) + growth(right_jump(sizes, order, handlers, block, exits.get(block)))
 }
 
 pub spec fn is_repeated(order: [Size], block: Int) -> Bool {
@@ -57,6 +68,7 @@ pub spec fn is_repeated(order: [Size], block: Int) -> Bool {
 
 // True if just the right jumps have been added and dropped, for a function with these handlers.
 pub spec fn Layout.has_right_jumps(self, handlers: [u32]) -> Bool {
+  opaque
   every block: Size {
     @jumps.get(block) == right_jump(@sizes, @order, handlers, block, @exits.get(block))
   }
@@ -75,6 +87,7 @@ pub fn Layout.new(
     result.sizes == sizes and result.order == order and identical(result.exits, exits)
   }
 
+  claim if succeeds { sizes.sum() <= 4_294_967_295 }
   claim if succeeds { result.has_right_jumps(handlers) }
   claim if succeeds { result.size() == final_size(sizes, order, exits, handlers) }
 
@@ -91,7 +104,46 @@ pub fn Layout.new(
   old_starts = starts_of(sizes) else fail Problem.too_large
   jumps = plan(sizes, order, exits, handlers, positions, old_starts)
 
-  // Both orders have the same blocks, so the final sizes add up to the same in either.
+  prove every block, jump in jumps {
+    jump == right_jump(sizes, order, handlers, block, exits.get(block))
+  }
+
+  prove every block, jump in jumps {
+    exits.get(block) is some(exit)
+      and if jump is :added(target) | :kept(target) { target == exit.target() }
+  }
+
+  // A block that gains a jump has a target after it, so it wasn't yet as large as can be.
+  prove old_starts.is_sorted()
+  prove every block, jump in jumps {
+    has_code(sizes, block) and (jump is not :added(_) or sizes[block] < max_code_size)
+  }
+
+  new_sizes = order.map(block => resized(sizes[block], jumps.get(block)))
+  proof adds_up_to_final_size(sizes, order, exits, handlers, positions, new_sizes)
+  new_starts = starts_of(new_sizes) else fail Problem.grows_too_large
+  Layout { sizes, order, exits, jumps, old_starts, new_starts, positions }
+}
+
+// Both orders have the same blocks, so their final sizes add up to the same in either.
+proof fn adds_up_to_final_size(
+  sizes: [Address],
+  order: [Size],
+  exits: Map<Size, Exit>,
+  handlers: [u32],
+  positions: [Size],
+  new_sizes: [Address],
+) {
+  require positions.size == sizes.size and new_sizes.size == order.size
+  require every position, block in order { positions.get(block) == position }
+  require every block, position in positions { order.get(position) == block }
+  require every position, block in order {
+    new_sizes[position] == final_block_size(sizes, order, exits, handlers, block)
+  }
+
+  claim order.size == sizes.size
+  claim new_sizes.sum() == final_size(sizes, order, exits, handlers)
+
   prove every block in 0..sizes.size { order.count_of(block) == 1 }
   prove every block in 0..sizes.size { range_list(0, sizes.size).count_of(block) == 1 }
   prove every block in order {
@@ -99,15 +151,15 @@ pub fn Layout.new(
   }
 
   prove is_permutation(order, range_list(0, sizes.size))
-  proof permutation_size(order, range_list(0, sizes.size))
-  proof permutation_sum(
+
+  permutation_size(order, range_list(0, sizes.size))
+  permutation_sum(
     order,
     range_list(0, sizes.size),
-    block => (sizes.get(block) else 0) + growth(jumps.get(block)),
+    block => final_block_size(sizes, order, exits, handlers, block),
   )
-  new_starts = starts_of(order.map(block => resized(sizes[block], jumps.get(block))))
-    else fail Problem.grows_too_large
-  Layout { sizes, order, exits, jumps, old_starts, new_starts, positions }
+  prove new_sizes.sum()
+    == order.sum(block => final_block_size(sizes, order, exits, handlers, block))
 }
 
 // How many instructions the function had before the move.
@@ -117,9 +169,20 @@ pub fn Layout.old_size(self) -> Address {
   @old_starts[@sizes.size]
 }
 
+// The size of the blocks, with the added jumps and without the dropped ones.
+pub spec fn Layout.total_size(self) -> Int {
+  opaque
+  @order.sum(block => (@sizes.get(block) else 0) + growth(@jumps.get(block)))
+}
+
 // How many instructions it has now.
 pub fn Layout.size(self) -> Address {
-  claim result == @new_starts[@sizes.size]
+  claim result == @total_size()
+
+  prove every position in 0..=@order.size {
+    @new_starts[position]
+      == @order[..position].sum(block => (@sizes.get(block) else 0) + growth(@jumps.get(block)))
+  }
 
   @new_starts[@sizes.size]
 }
@@ -160,6 +223,7 @@ pub spec fn Layout.is_added_jump(self, address: Int) -> Bool {
 // True if the instruction that's now at `to` has to be protected as the one at `from` was. Either
 // it's that instruction, or it's a jump that was added after it.
 pub spec fn Layout.stands_for(self, from: Int, to: Int) -> Bool {
+  opaque
   @moves(from, to) or (@is_added_jump(to) and @moves(from, to - 1))
 }
 
@@ -171,7 +235,54 @@ pub proof fn moves_one_to_one(layout: Layout, from: Int, to: Int, other_from: In
 
   claim (from == other_from) == (to == other_to)
 
-  prove layout.old_starts.is_sorted() and layout.new_starts.is_sorted()
+  starts_are_sorted(layout)
+}
+
+proof fn starts_are_sorted(layout: Layout) {
+  claim layout.old_starts.is_sorted() and layout.new_starts.is_sorted()
+}
+
+// An added jump takes no instruction's place.
+proof fn added_jump_is_new(layout: Layout, from: Int, to: Int) {
+  require layout.is_added_jump(to)
+  claim not layout.moves(from, to)
+
+  starts_are_sorted(layout)
+}
+
+// Each final instruction stands for just one old one.
+pub proof fn stands_for_one(layout: Layout, from: Int, other_from: Int, to: Int) {
+  about layout.stands_for(from, to), layout.stands_for(other_from, to)
+
+  require layout.stands_for(from, to), layout.stands_for(other_from, to)
+
+  claim from == other_from
+
+  if layout.is_added_jump(to) {
+    added_jump_is_new(layout, from, to)
+    added_jump_is_new(layout, other_from, to)
+  }
+}
+
+// An instruction that moves comes from the old code, and stays inside the final code.
+pub proof fn moves_inside(layout: Layout, from: Int, to: Int) {
+  about layout.moves(from, to)
+
+  require layout.moves(from, to)
+
+  claim 0 <= from < layout.old_size() and 0 <= to < layout.size()
+
+  starts_are_sorted(layout)
+}
+
+// No handler is lost.
+pub proof fn handlers_are_kept(layout: Layout, handlers: [u32]) {
+  require layout.has_right_jumps(handlers)
+  claim every handler in handlers { not layout.is_dropped_jump(handler) }
+
+  prove every block, jump in layout.jumps {
+    if jump is :dropped { not ends_in_handler(layout.sizes, handlers, block) }
+  }
 }
 
 // Only a dropped jump is lost, so a rule about every new address covers every other instruction.
@@ -180,6 +291,57 @@ pub proof fn nothing_is_lost(layout: Layout, from: Address) {
   claim any to in 0..layout.size() { layout.moves(from, to) }
 
   prove layout.moves(from, layout.new_address(from))
+}
+
+// The harm that the rule for jumps has to prevent: a block that goes on to the wrong code.
+pub proof fn blocks_reach_their_targets(layout: Layout, handlers: [u32], position: Size) {
+  require layout.has_right_jumps(handlers), position < layout.order.size
+
+  // It jumps to its own target, or has no jump and ends just where its target starts. A block with
+  // no target is left as it was.
+  claim match (layout.exits.get(layout.order[position]), layout.jumps.get(layout.order[position])) {
+    (none, jump) => jump is none
+    (some(:falls(target)), some(:added(to))) | (some(:jumps(target)), some(:kept(to))) =>
+      to == target
+    (some(:falls(target)), none) | (some(:jumps(target)), some(:dropped)) =>
+      layout.new_starts[position + 1] == layout.start_of(target)
+    else => false
+  }
+
+  block = layout.order[position]
+  prove layout.jumps.get(block)
+    == right_jump(layout.sizes, layout.order, handlers, block, layout.exits.get(block))
+  if layout.exits.get(block) is some(exit)
+      and is_followed_by(layout.sizes, layout.order, block, exit.target()) {
+    runs_into_follower(layout, position, exit.target())
+  }
+}
+
+// Even a target that has shrunk to nothing has code after it, so no block goes on to the very end.
+pub proof fn targets_stay_inside(layout: Layout, handlers: [u32], target: Size) {
+  require layout.has_right_jumps(handlers), has_code(layout.sizes, target)
+  claim layout.start_of(target) < layout.size()
+  decreases layout.order.size - layout.positions[target]
+
+  starts_are_sorted(layout)
+  prove layout.jumps.get(target)
+    == right_jump(layout.sizes, layout.order, handlers, target, layout.exits.get(target))
+  if layout.jumps.get(target) is some(:dropped) and layout.exits.get(target) is some(exit) {
+    prove layout.positions[target] < layout.positions[exit.target()]
+    targets_stay_inside(layout, handlers, exit.target())
+  }
+}
+
+proof fn runs_into_follower(layout: Layout, position: Size, next: Size) {
+  require position < layout.order.size and next < layout.sizes.size
+  require is_followed_by(layout.sizes, layout.order, layout.order[position], next)
+  claim layout.new_starts[position + 1] == layout.start_of(next)
+
+  last = layout.positions[next]
+  prove position < last
+    and every at in position + 1..last { not has_code(layout.sizes, layout.order[at]) }
+  prove every at in position + 1..last { layout.new_starts[at + 1] == layout.new_starts[at] }
+  prove every at in position + 1..=last { layout.new_starts[at] == layout.new_starts[position + 1] }
 }
 
 pub fn Layout.new_address(self, address: Address) -> Address {
@@ -225,6 +387,7 @@ fn starts_of(sizes: [Address]) -> List<Address>? {
     found.size == sizes.size + 1
       and found[0] == 0
       and found[sizes.size] == sizes.sum()
+      and every i, start in found { start == sizes[..i].sum() }
       and every i, size in sizes { found[i + 1] == found[i] + size }
   }
 

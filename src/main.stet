@@ -54,17 +54,21 @@ spec fn lines_for(entries: [Entry]) -> [u8] {
 
 // A line for each block, in the new order, and nothing else.
 spec fn layout_lines_for(parsed: Input) -> [u8] {
+  range_list(0, parsed.names.size).flat_map(position => layout_line_for(parsed, position))
+}
+
+spec fn layout_line_for(parsed: Input, position: Int) -> [u8] {
+  opaque
   layout = parsed.code.layout
-  range_list(0, layout.order.size).flat_map(position => {
-    name = json.quote(parsed.names[position])
-    range = "{layout.new_starts[position]}..{layout.new_starts[position + 1]}"
-    match layout.jumps.get(layout.order[position]) {
-      none => "block {name} {range}\n".bytes
-      some(:added(to)) => "block {name} {range}, jump added to {layout.start_of(to)}\n".bytes
-      some(:kept(to)) => "block {name} {range}, jump kept to {layout.start_of(to)}\n".bytes
-      some(:dropped) => "block {name} {range}, jump dropped\n".bytes
-    }
-  })
+  unquoted = parsed.names.get(position) else return []
+  name = json.quote(unquoted)
+  range = "{layout.new_starts[position]}..{layout.new_starts[position + 1]}"
+  match layout.jumps.get(layout.order[position]) {
+    none => "block {name} {range}\n".bytes
+    some(:added(to)) => "block {name} {range}, jump added to {layout.start_of(to)}\n".bytes
+    some(:kept(to)) => "block {name} {range}, jump kept to {layout.start_of(to)}\n".bytes
+    some(:dropped) => "block {name} {range}, jump dropped\n".bytes
+  }
 }
 
 // Writes the table of error handlers for a function whose blocks have moved.
@@ -154,11 +158,19 @@ fn run(options: Options) {
 fn layout_listing(parsed: Input) -> Text {
   claim result.bytes == layout_lines_for(parsed)
 
-  List.filled_by(parsed.names.size, position => block_line(parsed, position)).join("")
+  var lines = ""
+  for position in 0..parsed.names.size {
+    invariant lines.bytes == range_list(0, position).flat_map(each => layout_line_for(parsed, each))
+
+    lines.add(block_line(parsed, position))
+  }
+
+  lines
 }
 
 fn block_line(parsed: Input, position: Size) -> Text {
   proved require position < parsed.names.size
+  claim result.bytes == layout_line_for(parsed, position)
 
   layout = parsed.code.layout
   jump = match layout.jumps.get(layout.order[position]) {
