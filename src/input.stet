@@ -272,12 +272,9 @@ fn Function.exits(self, indexes: Map<Str, Size>) -> Map<Size, Exit> {
 
   var exits = Map<Size, Exit>()
   for index in 0..@blocks.size {
-    invariant every at in 0..index { has_valid_exit(self, at) }
     invariant every at: Size {
       exits.get(at) == if at < index { listed_exit(self, at) } else { none }
     }
-
-    invariant are_valid(exits, @blocks.map(block => block.size))
 
     if @exit_of(index, indexes) is some(exit) { exits[index] = exit }
   }

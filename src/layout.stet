@@ -146,20 +146,8 @@ proof fn adds_up_to_final_size(
 
   prove every block in 0..sizes.size { order.count_of(block) == 1 }
   prove every block in 0..sizes.size { range_list(0, sizes.size).count_of(block) == 1 }
-  prove every block in order {
-    order.count_of(block) == range_list(0, sizes.size).count_of(block)
-  }
 
   prove is_permutation(order, range_list(0, sizes.size))
-
-  permutation_size(order, range_list(0, sizes.size))
-  permutation_sum(
-    order,
-    range_list(0, sizes.size),
-    block => final_block_size(sizes, order, exits, handlers, block),
-  )
-  prove new_sizes.sum()
-    == order.sum(block => final_block_size(sizes, order, exits, handlers, block))
 }
 
 // How many instructions the function had before the move.
@@ -309,8 +297,6 @@ pub proof fn blocks_reach_their_targets(layout: Layout, handlers: [u32], positio
   }
 
   block = layout.order[position]
-  prove layout.jumps.get(block)
-    == right_jump(layout.sizes, layout.order, handlers, block, layout.exits.get(block))
   if layout.exits.get(block) is some(exit)
       and is_followed_by(layout.sizes, layout.order, block, exit.target()) {
     runs_into_follower(layout, position, exit.target())
@@ -324,8 +310,6 @@ pub proof fn targets_stay_inside(layout: Layout, handlers: [u32], target: Size) 
   decreases layout.order.size - layout.positions[target]
 
   starts_are_sorted(layout)
-  prove layout.jumps.get(target)
-    == right_jump(layout.sizes, layout.order, handlers, target, layout.exits.get(target))
   if layout.jumps.get(target) is some(:dropped) and layout.exits.get(target) is some(exit) {
     prove layout.positions[target] < layout.positions[exit.target()]
     targets_stay_inside(layout, handlers, exit.target())
@@ -341,7 +325,6 @@ proof fn runs_into_follower(layout: Layout, position: Size, next: Size) {
   prove position < last
     and every at in position + 1..last { not has_code(layout.sizes, layout.order[at]) }
   prove every at in position + 1..last { layout.new_starts[at + 1] == layout.new_starts[at] }
-  prove every at in position + 1..=last { layout.new_starts[at] == layout.new_starts[position + 1] }
 }
 
 pub fn Layout.new_address(self, address: Address) -> Address {
