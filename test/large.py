@@ -55,21 +55,64 @@ def entries_of(landings, moved):
                 yield piece[0], len(piece), depth, new_address[handler]
 
 
-def check(landings, regions, blocks):
+def add_exits(listed, landings, regions, blocks, order):
+    """Makes most of the listed blocks fall or jump. Returns each block's final instructions and the
+    layout. An added jump is a new instruction, whose landing is added to the others."""
+    with_code = [index for index, block in enumerate(blocks) if block]
+    old_next = dict(zip(with_code, with_code[1:]))
+    placed = [index for index in order if blocks[index]]
+    followers = dict(zip(placed, placed[1:]))
+    handlers = {region["handler"] for region in regions}
+
+    final, jumps = [list(block) for block in blocks], {}
+    for index in with_code:
+        last, follower, choice = blocks[index][-1], followers.get(index), rng.random()
+        if choice < 0.4 and index in old_next:
+            listed[index]["falls"] = True
+            if follower != old_next[index]:
+                final[index].append(len(landings))
+                landings.append(landings[last])
+                jumps[index] = "added", old_next[index]
+        elif choice < 0.9:
+            target = rng.choice([index, rng.choice(with_code), followers.get(index, index)])
+            listed[index]["jumps_to"] = f"b{target}"
+            if target == follower and last not in handlers:
+                final[index].pop()
+                jumps[index] = "dropped", None
+            else:
+                jumps[index] = "kept", target
+
+    starts = dict(zip(order, itertools.accumulate((len(final[i]) for i in order), initial=0)))
+    lines = []
+    for index in order:
+        lines.append(f'block "b{index}" {starts[index]}..{starts[index] + len(final[index])}')
+        if index in jumps:
+            fate, target = jumps[index]
+            lines.append(f", jump {fate}" + ("" if target is None else f" to {starts[target]}"))
+        lines.append("\n")
+    return final, "".join(lines)
+
+
+def check(landings, regions, blocks, has_exits=False):
     """Runs the program, and returns the entries that it agreed with."""
     order = rng.sample(range(len(blocks)), len(blocks))
+    listed = [{"name": f"b{index}", "size": len(block)} for index, block in enumerate(blocks)]
+    layout = ""
+    if has_exits:
+        # Half of the blocks stay in the old order, so that some still run into their targets.
+        order[: len(order) // 2] = sorted(order[: len(order) // 2])
+        blocks, layout = add_exits(listed, landings, regions, blocks, order)
     entries = list(entries_of(landings, [old for index in order for old in blocks[index]]))
 
     with open("function.json", "w") as file:
-        listed = [{"name": f"b{index}", "size": len(block)} for index, block in enumerate(blocks)]
         json.dump({"blocks": listed, "regions": regions, "order": [f"b{i}" for i in order]}, file)
 
-    command = [os.environ["PROGRAM"], "function.json", "--out", "table"]
+    command = [os.environ["PROGRAM"], "function.json", "--out", "table"] + ["--layout"] * has_exits
     listing = subprocess.run(command, check=True, stdout=subprocess.PIPE).stdout
     with open("table", "rb") as file:
         expected = b"".join(struct.pack("<IHHI", *entry) for entry in entries)
         assert file.read() == expected, "the saved table isn't the expected one"
-    assert listing.decode() == "".join(
+    assert listing.decode() == layout + "".join(
         f"{start}..{start + length} -> handler {handler}, depth {depth}\n"
         for start, length, depth, handler in entries
     ), "the listing isn't the expected one"
@@ -85,3 +128,6 @@ landings, regions, blocks = compile_function(80_000, 3, 80_000, depths=range(2, 
 entries = check(landings, regions, blocks)
 assert min(len(blocks), len(regions), len(entries)) > 65_536
 assert any(length == MAX_LENGTH for _, length, _, _ in entries)
+
+# More blocks than 16 bits can count, which gain and lose jumps. Many are empty or shrink to nothing.
+check(*compile_function(80_000, 2, 80_000, depths=[0, 1]), has_exits=True)
