@@ -2,8 +2,9 @@
 
 Writes a scripting engine's table of error handlers for a function whose blocks have been moved.
 The engine's old Rust writer gives each protected region one entry, which goes wrong once a move
-tears a region apart. This command splits, merges and orders the entries, has the engine's Rust code
-encode them, and runs the engine's own lookup at every instruction before it outputs anything.
+tears a region apart. This command adds and drops the jumps that the move calls for, and splits,
+merges and orders the entries. It has the engine's Rust code encode them, and runs the engine's own
+lookup at every instruction before it outputs anything.
 
 ## Running it
 Building needs `cargo` and a C compiler. The program needs the folder main.foreign beside it.
@@ -26,10 +27,34 @@ address counts instructions from 0, and a range leaves out its end.
 
 | Field | What it lists |
 |-|-|
-| `blocks` | Each block's `name` and `size`, in the old order. The sizes add up to at most 4,294,967,295. |
+| `blocks` | Each block's `name` and `size`, in the old order, and optionally `falls` or `jumps_to`. The sizes add up to at most 4,294,967,295, and so does the final code. |
 | `regions` | Each region's `start`, `end` and `handler`, in old addresses, and its saved stack `depth`, from 0 to 65,535. Regions may nest, but not cross. Of two with the same range, the first is the inner one. |
 | `order` | Every block's name, once, in the new order. |
 
+### Jumps
+`"falls": true` says that a block runs on into the next nonempty block of the old order.
+`"jumps_to": NAME` says that its last instruction is a jump to the start of that block, which may be
+itself. A block can't do both, and neither it nor its target may be empty. Sizes, regions and
+handlers are given as they were before the move, so only `order` has to change.
+
+A block's follower is the next one in `order` whose size in the input isn't 0.
+- A falling block whose follower isn't its target gains a jump, which is protected as the
+  instruction before it.
+- A jumping block whose follower is its target loses its jump, unless that's a region's handler.
+
+`--layout` lists the code that the engine has to emit, before the entries. The number after `to` is
+where the target now starts.
+
+    $ tmp/main examples/branches.json --layout
+    block "test" 0..2
+    block "then" 2..4, jump dropped
+    block "join" 4..6
+    block "catch" 6..8, jump kept to 4
+    block "else" 8..11, jump added to 4
+    2..4 -> handler 6, depth 1
+    8..11 -> handler 6, depth 1
+
+### Exit codes and time
 It exits with 1 if the input is invalid, 2 for a wrong argument or a file that can't be read or
 written, and 3 if the table fails a check. If the Rust code crashes, it exits with 101 and outputs no
 table.
@@ -42,27 +67,36 @@ take many hours if all of it were protected.
 ## What's proved
 **From the input to the function**
 - The blocks, the order and the regions that the command works on are just the ones that the JSON
-  lists, with the same numbers and at the same indexes.
-- JSON of the form above is accepted if it keeps the rules in that table and each region and handler
-  is inside the code. Any other is refused. When a region is found to end outside the code, to have
-  its handler there or to cross another, the index that's found is of a region that does.
+  lists, with the same names, numbers and targets, and at the same indexes.
+- JSON of the form above is accepted if it keeps the rules in that table and those for jumps, and
+  each region and handler is inside the code as it was before the move. Any other is refused. When a
+  region is found to end outside the code, to have its handler there or to cross another, the index
+  that's found is of a region that does.
 - Reading a function and working out its entries always end, and never crash while memory lasts.
 
-**From the function to the entries**
+**From the function to the final code**
+- A jump is added or dropped just where the rules above say, and no other block changes its size.
+- Every block that falls or jumps either ends in a jump to its own target, or ends just where that
+  target starts. No target is past the last instruction, even if it has shrunk to nothing.
+- The move keeps each block together, loses no instruction but a dropped jump, and gives no two the
+  same address. No handler is dropped.
+
+**From the final code to the entries**
 - At every protected instruction, the first matching entry has the depth of the innermost region
   that enclosed it, and the new address of that region's handler. No entry matches an unprotected
-  instruction. So splitting leaves no gap, and merging never mixes handlers or depths.
+  instruction, and an added jump gets the same answer as the instruction before it. So splitting
+  leaves no gap, and merging never mixes handlers or depths.
 - That rule allows one answer at each instruction. It never lets an error escape from protected
   code, skip a tighter region or jump out of the function.
 - The entries are in order of address, and none is empty, overlaps another or passes the end of the
   code. Neighbors with the same handler and depth are merged, unless the first is full.
-- The move keeps each block whole, loses no instruction, and gives no two the same address.
 
 **From the entries to the output**
 - Nothing is saved or listed until the encoded table has passed both of the checks below, for the
   function in the file that was named.
 - The bytes that are saved are the ones that were checked. The listing has a line for each entry in
-  those bytes, in order and with its numbers, and nothing else.
+  those bytes, in order and with its numbers. With `--layout`, it first has a line for each block of
+  the code that they were checked for, with its name, its range and its jump. It has nothing else.
 - It only saves to `--out`, and only after the system has said that this isn't the input, and that
   it's either /dev/null or neither standard output nor standard error.
 - Apart from `--help`, it exits with 0 only if it has listed the table, and saved it if it was asked
@@ -74,19 +108,20 @@ calls to Rust and to the system.
 
 ## What's checked on every run
 Nothing is proved about the Rust code, so its work is checked each time.
-- Its lookup has to give the right answer from the encoded table at every instruction.
+- Its lookup has to give the right answer from the encoded table at every final instruction,
+  added jumps included.
 - The encoded table has to be exactly the entries, 12 bytes for each, with no byte to spare. This
   check reads the format by itself, so a change to the format has to be made in src/encoding.stet
   too.
 
 ## What's only tested
-- The form of the JSON, which the proofs take as given: its fields' names, the range of each number,
-  and that a region can't end before it starts.
+- The form of the JSON, which the proofs take as given: its fields' names, which may be left out,
+  the range of each number, and that a region can't end before it starts.
 - The wording of each refusal, and which block a refusal names.
 - Exit code 2, and that `--out` is replaced whole or not at all when the program is killed, the
   power or the disk fails, or two runs overlap.
 - That the table, the listing and the messages each arrive by themselves, in real files and pipes.
 - That the Rust code passes the checks, and that its lookup takes the first of several matches.
-- The tests also compare the saved bytes and the listing with two plain models, on generated
-  functions and on a table of over 65,536 entries, and compare the lookup's answers with those from
-  the old writer's table when no block moves.
+- The tests also compare the saved bytes, the entries and the layout with two plain models, on
+  generated functions, on a table of over 65,536 entries and on 80,000 blocks with jumps. They compare
+  the lookup's answers with those from the old writer's table when no block moves.
