@@ -34,8 +34,8 @@ address counts instructions from 0, and a range leaves out its end.
 ### Jumps
 `"falls": true` says that a block runs on into the next nonempty block of the old order.
 `"jumps_to": NAME` says that its last instruction is a jump to the start of that block, which may be
-itself. A block can't do both, and neither it nor its target may be empty. Sizes, regions and
-handlers are given as they were before the move, so only `order` has to change.
+itself. A block can't do both, its target has to exist, and neither of them may be empty. Sizes,
+regions and handlers are given as they were before the move, so only `order` has to change.
 
 A block's follower is the next one in `order` whose size in the input isn't 0.
 - A falling block whose follower isn't its target gains a jump, which is protected as the
@@ -123,5 +123,5 @@ Nothing is proved about the Rust code, so its work is checked each time.
 - That the table, the listing and the messages each arrive by themselves, in real files and pipes.
 - That the Rust code passes the checks, and that its lookup takes the first of several matches.
 - The tests also compare the saved bytes, the entries and the layout with two plain models, on
-  generated functions, on a table of over 65,536 entries and on 80,000 blocks with jumps. They compare
-  the lookup's answers with those from the old writer's table when no block moves.
+  generated functions, on a table of over 65,536 entries and on 80,000 blocks with jumps. They
+  compare the lookup's answers with those from the old writer's table when no block moves.
