@@ -1,7 +1,12 @@
 # Notes
 
 ## Open questions about the spec
-None.
+The ticket for `dead` doesn't say what happens when live code still needs a dead block. Leaving the
+block out would break rule 1 or rule 8, so these inputs are refused with exit 1. Is that what you want?
+- A live block jumps to a dead one, or falls into one. A fall isn't passed on to the next live block,
+  since that was never its target.
+- An instruction that's kept has its innermost region's handler in a dead block. The error isn't
+  passed on to an outer region.
 
 ## Rules that must always hold
 1. An error at any instruction that's kept reaches the innermost handler that enclosed it before the
@@ -16,10 +21,12 @@ None.
    entries. With `--layout`, it first shows just the code that the table was checked for.
 7. The table is for just the blocks, regions and order that the input lists. Every valid input is
    accepted, and a refusal names a fault that the input has.
-8. Every block that falls or jumps still goes on to its own target, by running into it or by a jump.
-9. A falling block gains a jump just when its follower isn't its target. A jumping block loses its
-   jump just when its follower is its target and the jump isn't the handler of any listed region,
-   even an empty one. No other instruction is added or lost.
+8. Every live block that falls or jumps still goes on to its own target, by running into it or by a jump.
+9. A live falling block gains a jump just when its follower isn't its target. A live jumping block
+   loses its jump just when its follower is its target and the jump isn't the handler of any listed
+   region, even one that's empty or covers only dead code.
+10. No instruction of a dead block is in the final code, and it gains no jump. Apart from that and
+    rule 9, no instruction is added or lost.
 
 ## Other rules
 - The table's format stands: 32-bit addresses, a 16-bit length and a 16-bit stack depth.
@@ -27,12 +34,17 @@ None.
 - A handler may be any instruction, even one in the middle of a block or inside its own region.
 - An empty block or an empty region is allowed, and gets no entry. But an empty block can't fall,
   jump or be a target.
-- A block's follower is the next one in the new order whose size in the input isn't 0. A block that
-  shrinks to nothing still counts, and a jump to it goes to where it now sits.
-- The input's sizes and the final code each have to fit in 4,294,967,295 instructions.
+- A block's follower is the next live one in the new order whose size in the input isn't 0. A block
+  that loses its only instruction, a jump, still counts, and a jump to it goes to where it now sits.
+- A dead block may be empty, and is still listed once in `order`. Its own `falls` or `jumps_to` has
+  to be valid, but its target may be dead. `--layout` shows it as an empty range, "left out".
+- A region's handler may be dead if the region gets no entry: all that it covers is dead code,
+  dropped jumps or inner regions.
+- The input's sizes, with the dead blocks, and the final code, without them, each have to fit in
+  4,294,967,295 instructions.
 - A long range is split into entries of 65,535 instructions, and then one for what's left.
 - A function with nothing protected has an empty table, which is saved as an empty file.
-- A JSON field that's unknown, repeated or null is refused. So is a missing one, except for `falls`
-  and `jumps_to`.
+- A JSON field that's unknown, repeated or null is refused. So is a missing one, except for `falls`,
+  `jumps_to` and `dead`.
 - `--out` replaces its file whole or not at all, except that a path in /dev is written directly. The
   table is saved before it's listed, so it stays saved if the listing can't be written.
