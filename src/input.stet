@@ -114,7 +114,7 @@ spec fn final_size_of(function: Function) -> Int {
   handlers = function.regions.map(region => region.handler)
   range_list(0, sizes.size).sum(index => {
     exit = if Size.of(index) is some(block) { listed_exit(function, block) } else { none }
-    (sizes.get(index) else 0) + growth(right_jump(sizes, order, handlers, index, exit))
+    (sizes.get(index) else 0) + growth(right_jump(sizes, Set(), order, handlers, index, exit))
   })
 }
 
@@ -252,7 +252,7 @@ proof fn has_final_size(
   require order == function.order.map(name => index_of(function, name) else 0)
   require handlers == function.regions.map(region => region.handler)
   require every index: Size { exits.get(index) == listed_exit(function, index) }
-  claim final_size(sizes, order, exits, handlers) == final_size_of(function)
+  claim final_size(sizes, Set(), order, exits, handlers) == final_size_of(function)
 }
 
 // True if the map has each block's index by its name, and nothing else.
@@ -268,7 +268,7 @@ fn Function.exits(self, indexes: Map<Str, Size>) -> Map<Size, Exit> {
     every index: Size { result.get(index) == listed_exit(self, index) }
   }
 
-  claim if succeeds { are_valid(result, @blocks.map(block => block.size)) }
+  claim if succeeds { are_valid(result, @blocks.map(block => block.size), Set()) }
 
   var exits = Map<Size, Exit>()
   for index in 0..@blocks.size {

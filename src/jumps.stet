@@ -1,5 +1,6 @@
 // Decides what becomes of the jump at the end of each block, once the blocks are in a new order.
 // A block is known by its index in the old order, and `sizes` has each one's size in the input.
+// `dead` has the blocks that are left out of the final code.
 import ./engine { Address, max_code_size }
 
 // How a block went on to another before the move.
@@ -11,15 +12,16 @@ pub spec fn Exit.target(self) -> Size {
   }
 }
 
-pub spec fn has_code(sizes: [Address], block: Int) -> Bool {
-  sizes.get(block) is some(size) and size > 0
+pub spec fn has_code(sizes: [Address], dead: Set<Size>, block: Int) -> Bool {
+  sizes.get(block) is some(size) and size > 0 and not dead.has(block)
 }
 
-// True if no block that goes on to a target is empty, nor is its target, and none falls backward.
-pub spec fn are_valid(exits: Map<Size, Exit>, sizes: [Address]) -> Bool {
+// True if each block that goes on to a target has code, as does its target, and none falls
+// backward.
+pub spec fn are_valid(exits: Map<Size, Exit>, sizes: [Address], dead: Set<Size>) -> Bool {
   every block, exit in exits {
-    has_code(sizes, block)
-      and has_code(sizes, exit.target())
+    has_code(sizes, dead, block)
+      and has_code(sizes, dead, exit.target())
       and (exit is :jumps(_) or block < exit.target())
   }
 }
@@ -43,12 +45,19 @@ pub fn resized(size: Address, jump: Jump?) -> Address {
   if jump is some(:added(_)) { size + 1 } else if jump is some(:dropped) { size - 1 } else { size }
 }
 
-// True if `next` is the first block after `block` in the order whose size in the input isn't 0.
-pub spec fn is_followed_by(sizes: [Address], order: [Size], block: Int, next: Int) -> Bool {
+// True if `next` is the first live block after `block` in the order whose input size isn't 0.
+pub spec fn is_followed_by(
+  sizes: [Address],
+  dead: Set<Size>,
+  order: [Size],
+  block: Int,
+  next: Int,
+) -> Bool {
   opaque
-  has_code(sizes, next) and any first in 0..order.size {
+  has_code(sizes, dead, next) and any first in 0..order.size {
     order[first] == block and any second in first + 1..order.size {
-      order[second] == next and every at in first + 1..second { not has_code(sizes, order[at]) }
+      order[second] == next
+        and every at in first + 1..second { not has_code(sizes, dead, order[at]) }
     }
   }
 }
@@ -62,19 +71,20 @@ pub spec fn ends_in_handler(sizes: [Address], handlers: [u32], block: Int) -> Bo
 // The rule for a block that has this exit.
 pub spec fn right_jump(
   sizes: [Address],
+  dead: Set<Size>,
   order: [Size],
   handlers: [u32],
   block: Int,
   exit: Exit?,
 ) -> Jump? {
   match try exit {
-    :falls(target) => if is_followed_by(sizes, order, block, target) {
+    :falls(target) => if is_followed_by(sizes, dead, order, block, target) {
       none
     } else {
       :added(target)
     }
     :jumps(target) => {
-      runs_on = is_followed_by(sizes, order, block, target)
+      runs_on = is_followed_by(sizes, dead, order, block, target)
       if runs_on and not ends_in_handler(sizes, handlers, block) { :dropped } else { :kept(target) }
     }
   }
@@ -84,19 +94,20 @@ pub spec fn right_jump(
 // `old_starts` has each one's old address, and then the size of them all.
 pub fn plan(
   sizes: [Address],
+  dead: Set<Size>,
   order: [Size],
   exits: Map<Size, Exit>,
   handlers: [u32],
   positions: [Size],
   old_starts: [Address],
 ) -> Map<Size, Jump> {
-  proved require are_valid(exits, sizes)
+  proved require are_valid(exits, sizes, dead)
   proved require positions.size == sizes.size and old_starts.size == sizes.size + 1
   proved require every position, block in order { positions.get(block) == position }
   proved require every block, position in positions { order.get(position) == block }
   proved require every block, start in old_starts { start == sizes[..block].sum() }
   claim every block: Size {
-    result.get(block) == right_jump(sizes, order, handlers, block, exits.get(block))
+    result.get(block) == right_jump(sizes, dead, order, handlers, block, exits.get(block))
   }
 
   var jumps = Map<Size, Jump>()
@@ -109,11 +120,11 @@ pub fn plan(
         == if _rest.has(each) {
           none
         } else {
-          right_jump(sizes, order, handlers, each, exits.get(each))
+          right_jump(sizes, dead, order, handlers, each, exits.get(each))
         }
     }
 
-    next = follower(sizes, order, positions[block])
+    next = follower(sizes, dead, order, positions[block])
     match exit {
       :falls(target) => if next != target { jumps[block] = :added(target) }
       :jumps(target) => {
@@ -128,19 +139,19 @@ pub fn plan(
   jumps
 }
 
-// Only a block with code asks for its follower, so no run of empty blocks is searched twice.
-fn follower(sizes: [Address], order: [Size], position: Size) -> Size? {
+// Only a block with code asks for its follower, so no empty or dead block is passed over twice.
+fn follower(sizes: [Address], dead: Set<Size>, order: [Size], position: Size) -> Size? {
   proved require position < order.size and every block in order { block < sizes.size }
   proved require every second in 0..order.size {
     every first in 0..second { order[first] != order[second] }
   }
 
   claim every next: Size {
-    (result == next) == is_followed_by(sizes, order, order[position], next)
+    (result == next) == is_followed_by(sizes, dead, order, order[position], next)
   }
 
   for at in position + 1..order.size {
-    if sizes[order[at]] > 0 { return order[at] }
+    if sizes[order[at]] > 0 and not dead.has(order[at]) { return order[at] }
   }
 
   none

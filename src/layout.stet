@@ -9,10 +9,11 @@ import ./jumps {
 pub type Problem = too_large | grows_too_large | repeated(block: Size) | left_out(block: Size)
 
 // `sizes` has each block's size in the old order, and `order` has their indexes in the new one.
-// `exits` and `jumps` only have the blocks that have one, so other blocks cost nothing.
+// `dead`, `exits` and `jumps` only have the blocks that they apply to, so others cost nothing.
 // Each list of starts ends with the size of the whole function.
 pub type Layout {
   pub readonly sizes: List<Address>,
+  pub readonly dead: Set<Size>,
   pub readonly order: List<Size>,
   pub readonly exits: Map<Size, Exit>,
   pub readonly jumps: Map<Size, Jump>,
@@ -24,40 +25,48 @@ pub type Layout {
   claim @order.size == @sizes.size and @positions.size == @sizes.size
   claim every position, block in @order { @positions.get(block) == position }
   claim every block, position in @positions { @order.get(position) == block }
-  // An empty block has no exit and no jump, and isn't a target.
-  claim are_valid(@exits, @sizes)
+  // An empty or dead block has no exit and no jump, and isn't a target.
+  claim are_valid(@exits, @sizes, @dead)
   claim every block, jump in @jumps {
-    has_code(@sizes, block)
-      and if jump is :added(target) | :kept(target) { has_code(@sizes, target) }
+    has_code(@sizes, @dead, block)
+      and if jump is :added(target) | :kept(target) { has_code(@sizes, @dead, target) }
   }
-  // In each order, the blocks follow one another from address 0. Only a jump changes a size.
+  // In each order, the blocks follow one another from address 0. A dead block takes no room in the
+  // new one, and only a jump changes any other's size.
   claim @old_starts.size == @sizes.size + 1 and @new_starts.size == @sizes.size + 1
   claim @old_starts[0] == 0 and @new_starts[0] == 0
   claim every block, size in @sizes { @old_starts[block + 1] == @old_starts[block] + size }
   claim every position, block in @order {
-    @new_starts[position + 1] == @new_starts[position] + @sizes[block] + growth(@jumps.get(block))
+    @new_starts[position + 1]
+      == @new_starts[position]
+        + if @dead.has(block) { 0 } else { @sizes[block] + growth(@jumps.get(block)) }
   }
   claim every block, start in @old_starts { start == @sizes[..block].sum() }
   claim @old_starts[@sizes.size] == @sizes.sum()
 
-// How many instructions the function has once the rule for jumps has been followed.
+// How many instructions the function has without its dead blocks, once its jumps follow the rule.
 pub spec fn final_size(
   sizes: [Address],
+  dead: Set<Size>,
   order: [Size],
   exits: Map<Size, Exit>,
   handlers: [u32],
 ) -> Int {
-  range_list(0, sizes.size).sum(block => final_block_size(sizes, order, exits, handlers, block))
+  range_list(0, sizes.size)
+    .sum(block => final_block_size(sizes, dead, order, exits, handlers, block))
 }
 
 pub spec fn final_block_size(
   sizes: [Address],
+  dead: Set<Size>,
   order: [Size],
   exits: Map<Size, Exit>,
   handlers: [u32],
   block: Int,
 ) -> Int {
-  (sizes.get(block) else 0) + growth(right_jump(sizes, order, handlers, block, exits.get(block)))
+  if dead.has(block) { return 0 }
+  (sizes.get(block) else 0)
+    + growth(right_jump(sizes, dead, order, handlers, block, exits.get(block)))
 }
 
 pub spec fn is_repeated(order: [Size], block: Int) -> Bool {
@@ -70,7 +79,7 @@ pub spec fn is_repeated(order: [Size], block: Int) -> Bool {
 pub spec fn Layout.has_right_jumps(self, handlers: [u32]) -> Bool {
   opaque
   every block: Size {
-    @jumps.get(block) == right_jump(@sizes, @order, handlers, block, @exits.get(block))
+    @jumps.get(block) == right_jump(@sizes, @dead, @order, handlers, block, @exits.get(block))
   }
 }
 
@@ -80,21 +89,27 @@ pub fn Layout.new(
   order: [Size],
   exits: Map<Size, Exit> = Map(),
   handlers: [u32] = [],
+  dead: Set<Size> = Set(),
 ) -> Layout {
   require every block in order { block < sizes.size }
-  proved require are_valid(exits, sizes)
+  proved require are_valid(exits, sizes, dead)
   claim if succeeds {
-    result.sizes == sizes and result.order == order and identical(result.exits, exits)
+    result.sizes == sizes
+      and result.order == order
+      and identical(result.exits, exits)
+      and identical(result.dead, dead)
   }
 
   claim if succeeds { sizes.sum() <= 4_294_967_295 }
   claim if succeeds { result.has_right_jumps(handlers) }
-  claim if succeeds { result.size() == final_size(sizes, order, exits, handlers) }
+  claim if succeeds {
+    result.size() == final_size(sizes, dead, order, exits, handlers)
+  }
 
   // It's only refused for a fault that it has.
   claim if fails Problem.too_large { sizes.sum() > 4_294_967_295 }
   claim if fails Problem.grows_too_large {
-    final_size(sizes, order, exits, handlers) > 4_294_967_295
+    final_size(sizes, dead, order, exits, handlers) > 4_294_967_295
   }
 
   claim if fails Problem.repeated(block) { is_repeated(order, block) }
@@ -102,10 +117,10 @@ pub fn Layout.new(
 
   positions = positions_in(order, sizes.size)
   old_starts = starts_of(sizes) else fail Problem.too_large
-  jumps = plan(sizes, order, exits, handlers, positions, old_starts)
+  jumps = plan(sizes, dead, order, exits, handlers, positions, old_starts)
 
   prove every block, jump in jumps {
-    jump == right_jump(sizes, order, handlers, block, exits.get(block))
+    jump == right_jump(sizes, dead, order, handlers, block, exits.get(block))
   }
 
   prove every block, jump in jumps {
@@ -116,18 +131,20 @@ pub fn Layout.new(
   // A block that gains a jump has a target after it, so it wasn't yet as large as can be.
   prove old_starts.is_sorted()
   prove every block, jump in jumps {
-    has_code(sizes, block) and (jump is not :added(_) or sizes[block] < max_code_size)
+    has_code(sizes, dead, block) and (jump is not :added(_) or sizes[block] < max_code_size)
   }
 
-  new_sizes = order.map(block => resized(sizes[block], jumps.get(block)))
-  proof adds_up_to_final_size(sizes, order, exits, handlers, positions, new_sizes)
+  new_sizes: List<Address> =
+    order.map(block => if dead.has(block) { 0 } else { resized(sizes[block], jumps.get(block)) })
+  proof adds_up_to_final_size(sizes, dead, order, exits, handlers, positions, new_sizes)
   new_starts = starts_of(new_sizes) else fail Problem.grows_too_large
-  Layout { sizes, order, exits, jumps, old_starts, new_starts, positions }
+  Layout { sizes, dead, order, exits, jumps, old_starts, new_starts, positions }
 }
 
 // Both orders have the same blocks, so their final sizes add up to the same in either.
 proof fn adds_up_to_final_size(
   sizes: [Address],
+  dead: Set<Size>,
   order: [Size],
   exits: Map<Size, Exit>,
   handlers: [u32],
@@ -138,11 +155,11 @@ proof fn adds_up_to_final_size(
   require every position, block in order { positions.get(block) == position }
   require every block, position in positions { order.get(position) == block }
   require every position, block in order {
-    new_sizes[position] == final_block_size(sizes, order, exits, handlers, block)
+    new_sizes[position] == final_block_size(sizes, dead, order, exits, handlers, block)
   }
 
   claim order.size == sizes.size
-  claim new_sizes.sum() == final_size(sizes, order, exits, handlers)
+  claim new_sizes.sum() == final_size(sizes, dead, order, exits, handlers)
 
   prove every block in 0..sizes.size { order.count_of(block) == 1 }
   prove every block in 0..sizes.size { range_list(0, sizes.size).count_of(block) == 1 }
@@ -157,10 +174,14 @@ pub fn Layout.old_size(self) -> Address {
   @old_starts[@sizes.size]
 }
 
-// The size of the blocks, with the added jumps and without the dropped ones.
+spec fn Layout.new_size_of(self, block: Int) -> Int {
+  if @dead.has(block) { 0 } else { (@sizes.get(block) else 0) + growth(@jumps.get(block)) }
+}
+
+// The size of the live blocks, with the added jumps and without the dropped ones.
 pub spec fn Layout.total_size(self) -> Int {
   opaque
-  @order.sum(block => (@sizes.get(block) else 0) + growth(@jumps.get(block)))
+  @order.sum(block => @new_size_of(block))
 }
 
 // How many instructions it has now.
@@ -168,8 +189,7 @@ pub fn Layout.size(self) -> Address {
   claim result == @total_size()
 
   prove every position in 0..=@order.size {
-    @new_starts[position]
-      == @order[..position].sum(block => (@sizes.get(block) else 0) + growth(@jumps.get(block)))
+    @new_starts[position] == @order[..position].sum(block => @new_size_of(block))
   }
 
   @new_starts[@sizes.size]
@@ -186,7 +206,7 @@ pub fn Layout.start_of(self, block: Size) -> Address {
 }
 
 // True if the instruction that was at `from` is now at `to`, since both are the same distance into
-// the same block. A jump that was dropped isn't anywhere.
+// the same block. Dead code, or a jump that was dropped, isn't anywhere.
 pub spec fn Layout.moves(self, from: Int, to: Int) -> Bool {
   any position, block in @order {
     offset = to - @new_starts[position]
@@ -199,6 +219,18 @@ pub spec fn Layout.moves(self, from: Int, to: Int) -> Bool {
 // `address` is an old one.
 pub spec fn Layout.is_dropped_jump(self, address: Int) -> Bool {
   any block, jump in @jumps { jump is :dropped and address == @old_starts[block + 1] - 1 }
+}
+
+// `address` is an old one.
+pub spec fn Layout.is_dead_code(self, address: Int) -> Bool {
+  any block in 0..@sizes.size {
+    @dead.has(block) and @old_starts[block] <= address < @old_starts[block + 1]
+  }
+}
+
+// True if the instruction that was at this address has to be in the final code.
+pub spec fn Layout.keeps(self, address: Int) -> Bool {
+  0 <= address < @old_size() and not @is_dead_code(address) and not @is_dropped_jump(address)
 }
 
 // `address` is a new one.
@@ -263,7 +295,7 @@ pub proof fn moves_inside(layout: Layout, from: Int, to: Int) {
   starts_are_sorted(layout)
 }
 
-// No handler is lost.
+// No handler is dropped.
 pub proof fn handlers_are_kept(layout: Layout, handlers: [u32]) {
   require layout.has_right_jumps(handlers)
   claim every handler in handlers { not layout.is_dropped_jump(handler) }
@@ -273,9 +305,9 @@ pub proof fn handlers_are_kept(layout: Layout, handlers: [u32]) {
   }
 }
 
-// Only a dropped jump is lost, so a rule about every new address covers every other instruction.
+// Only dead code and dropped jumps are lost, so a rule about every new address covers all the rest.
 pub proof fn nothing_is_lost(layout: Layout, from: Address) {
-  require from < layout.old_size(), not layout.is_dropped_jump(from)
+  require layout.keeps(from)
   claim any to in 0..layout.size() { layout.moves(from, to) }
 
   prove layout.moves(from, layout.new_address(from))
@@ -298,14 +330,14 @@ pub proof fn blocks_reach_their_targets(layout: Layout, handlers: [u32], positio
 
   block = layout.order[position]
   if layout.exits.get(block) is some(exit)
-      and is_followed_by(layout.sizes, layout.order, block, exit.target()) {
+      and is_followed_by(layout.sizes, layout.dead, layout.order, block, exit.target()) {
     runs_into_follower(layout, position, exit.target())
   }
 }
 
 // Even a target that has shrunk to nothing has code after it, so no block goes on to the very end.
 pub proof fn targets_stay_inside(layout: Layout, handlers: [u32], target: Size) {
-  require layout.has_right_jumps(handlers), has_code(layout.sizes, target)
+  require layout.has_right_jumps(handlers), has_code(layout.sizes, layout.dead, target)
   claim layout.start_of(target) < layout.size()
   decreases layout.order.size - layout.positions[target]
 
@@ -318,17 +350,17 @@ pub proof fn targets_stay_inside(layout: Layout, handlers: [u32], target: Size) 
 
 proof fn runs_into_follower(layout: Layout, position: Size, next: Size) {
   require position < layout.order.size and next < layout.sizes.size
-  require is_followed_by(layout.sizes, layout.order, layout.order[position], next)
+  require is_followed_by(layout.sizes, layout.dead, layout.order, layout.order[position], next)
   claim layout.new_starts[position + 1] == layout.start_of(next)
 
   last = layout.positions[next]
   prove position < last
-    and every at in position + 1..last { not has_code(layout.sizes, layout.order[at]) }
+    and every at in position + 1..last { not has_code(layout.sizes, layout.dead, layout.order[at]) }
   prove every at in position + 1..last { layout.new_starts[at + 1] == layout.new_starts[at] }
 }
 
 pub fn Layout.new_address(self, address: Address) -> Address {
-  proved require address < @old_size() and not @is_dropped_jump(address)
+  proved require @keeps(address)
   claim @moves(address, result) and result < @size()
 
   block = index_at(@old_starts, address)

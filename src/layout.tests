@@ -27,8 +27,9 @@ fn with_exits(
   exits: List<(Size, Exit)>,
   order: [Size],
   handlers: [u32] = [],
+  dead: [Size] = [],
 ) -> Layout {
-  Layout(sizes, order, Map.of_pairs(exits), handlers)
+  Layout(sizes, order, Map.of_pairs(exits), handlers, Set.of(dead))
 }
 
 fn jumps_of(layout: Layout) -> List<Jump?> {
@@ -79,4 +80,25 @@ test "a dropped jump makes room for one that's added before it" {
   exits: List<(Size, Exit)> = [(0, :falls(1)), (2, :jumps(3))]
   expect with_exits([0xffff_fffc, 1, 1, 1], exits, [1, 0, 2, 3]).size() == 0xffff_ffff
   expect with_exits([0xffff_fffc, 1, 1, 1], exits, [1, 0, 3, 2]) fails Problem.grows_too_large
+}
+
+test "a dead block takes no room, but keeps its old addresses" {
+  layout = with_exits([2, 3, 1], [], [2, 1, 0], dead: [1])
+  expect layout.new_starts == [0, 1, 1, 3] and layout.old_size() == 6
+  expect layout.new_address(5) == 0 and layout.origin(1) == Origin { old_start: 0, length: 2 }
+}
+
+test "the search for a follower passes over a dead block" {
+  exits: List<(Size, Exit)> = [(0, :falls(1)), (1, :jumps(4))]
+  expect jumps_of(with_exits([2, 2, 1, 1, 1], exits, [0, 2, 1, 3, 4], dead: [2, 3]))
+    == [none, :dropped, none, none, none]
+  expect jumps_of(with_exits([2, 2, 1, 1, 1], exits, [0, 2, 4, 1, 3], dead: [2, 3]))
+    == [:added(1), :kept(4), none, none, none]
+}
+
+test "a dead block counts toward the limit on the input, but not the one on the final code" {
+  exits: List<(Size, Exit)> = [(0, :falls(1))]
+  expect with_exits([0xffff_fffd, 1, 1], exits, [1, 2, 0], dead: [2]).size() == 0xffff_ffff
+  expect with_exits([0xffff_fffd, 1, 1], exits, [1, 2, 0]) fails Problem.grows_too_large
+  expect with_exits([1, 0xffff_ffff], [], [0, 1], dead: [1]) fails Problem.too_large
 }
