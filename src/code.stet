@@ -4,14 +4,28 @@ import ./layout { Layout, handlers_are_kept }
 import ./nesting { Crossing, Nesting, crosses, encloses, is_innermost }
 
 // Each case holds the index of the region that's at fault.
-pub type Problem = ends_outside(region: Size) | handler_outside(region: Size)
+pub type Problem =
+  | ends_outside(region: Size)
+  | handler_outside(region: Size)
+  | handler_dead(region: Size, block: Size)
 
 // The regions are in old addresses.
 pub type Code { pub readonly layout: Layout, pub readonly nesting: Nesting }
   claim every region in @nesting.regions { region.landing.handler < @layout.old_size() }
   claim @layout.has_right_jumps(handlers_of(@nesting.regions))
-  // No handler is lost.
+  // No handler is dropped, and none that's needed is dead.
   claim every region in @nesting.regions { not @layout.is_dropped_jump(region.landing.handler) }
+  claim every index in 0..@nesting.regions.size {
+    not needs_dead_handler(@layout, @nesting.regions, index)
+  }
+
+// True if the region's handler is dead, though it's the innermost at an instruction that's kept.
+pub spec fn needs_dead_handler(layout: Layout, regions: [Region], index: Int) -> Bool {
+  region = regions.get(index) else return false
+  layout.is_dead_code(region.landing.handler) and any from in region.start..region.end {
+    layout.keeps(from) and is_innermost(regions, from, index)
+  }
+}
 
 pub spec fn handlers_of(regions: [Region]) -> [u32] {
   regions.map(region => region.landing.handler)
@@ -32,6 +46,10 @@ pub fn Code.new(take layout: Layout, regions: [Region]) -> Code {
     index < regions.size and regions[index].landing.handler >= old layout.old_size()
   }
 
+  claim if fails Problem.handler_dead(index, block) {
+    needs_dead_handler(old layout, regions, index) and block < old layout.sizes.size
+  }
+
   claim if fails Crossing { first, second } {
     first < regions.size and second < regions.size and crosses(regions[first], regions[second])
   }
@@ -42,7 +60,24 @@ pub fn Code.new(take layout: Layout, regions: [Region]) -> Code {
   }
 
   proof handlers_are_kept(layout, handlers_of(regions))
-  Code { layout, nesting: Nesting(regions) }
+  nested = Nesting(regions)
+  if not layout.dead.is_empty() { refuse_dead_handlers(layout, nested) }
+  Code { layout, nesting: nested }
+}
+
+// Walks the final code, since a region that gets no entry there doesn't need its handler.
+fn refuse_dead_handlers(layout: Layout, nested: Nesting) {
+  var start: Address = 0
+  while start < layout.size() {
+    origin = layout.origin(start)
+    stretch = nested.stretch_at(origin.old_start)
+    if stretch.region is some(index)
+        and layout.dead_block_at(nested.regions[index].landing.handler) is some(block) {
+      fail Problem.handler_dead(index, block)
+    }
+
+    start += min(origin.length, stretch.end - origin.old_start)
+  }
 }
 
 // How many instructions the final code has.

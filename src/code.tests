@@ -1,3 +1,5 @@
+import ./jumps { Exit }
+
 fn code_with(end: u32, handler: u32) -> Code {
   Code(Layout([4, 2], [1, 0]), [Region { start: 1, end, landing: Landing { handler, depth: 3 } }])
 }
@@ -15,4 +17,40 @@ test "a region and its handler have to be inside the code" {
   expect code_with(end: 6, handler: 0).size() == 6
   expect code_with(end: 7, handler: 0) fails Problem.ends_outside(0)
   expect code_with(end: 6, handler: 6) fails Problem.handler_outside(0)
+}
+
+// Instructions 2 and 3 are dead, so the jump at 1 is dropped, unless it's a handler. Each region is
+// its start, its end and its handler.
+fn with_dead_block(listed: [(u32, u32, u32)]) -> Code {
+  regions = listed.map(((start, end, handler)) => Region {
+    start,
+    end,
+    landing: Landing { handler, depth: 0 },
+  })
+
+  exits: List<(Size, Exit)> = [(0, :jumps(2))]
+  dead: List<Size> = [1]
+  handlers = listed.map(region => region.2)
+  Code(Layout([2, 2, 3], [0, 1, 2], Map.of_pairs(exits), handlers, Set.of(dead)), regions)
+}
+
+test "an instruction that's kept can't have a dead handler, even inside another region" {
+  handler: u32 = each(2, 3)
+  expect with_dead_block([(0, 1, handler)]) fails Problem.handler_dead(0, 1)
+  expect with_dead_block([(0, 7, 6), (2, 5, handler)]) fails Problem.handler_dead(1, 1)
+  expect with_dead_block([(4, 7, handler), (4, 6, 0)]) fails Problem.handler_dead(0, 1)
+  expect with_dead_block([(4, 7, handler), (4, 7, 0)]) fails Problem.handler_dead(0, 1)
+}
+
+test "a handler may be dead if its region gets no entry" {
+  expect with_dead_block([(5, 5, 2)]).size() == 4
+  expect with_dead_block([(2, 4, 2)]).size() == 4
+  expect with_dead_block([(1, 4, 2)]).size() == 4
+  expect with_dead_block([(4, 7, 0), (4, 7, 2)]).size() == 4
+  expect with_dead_block([(0, 7, 2), (0, 1, 4), (4, 7, 0)]).size() == 4
+}
+
+test "a region that covers only dead code still keeps the jump that's its handler" {
+  expect with_dead_block([(2, 4, 1)]).size() == 5
+  expect with_dead_block([(2, 4, 1), (1, 4, 2)]) fails Problem.handler_dead(1, 1)
 }

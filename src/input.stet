@@ -157,6 +157,10 @@ pub fn parse(source: [u8]) -> Input {
       code.Problem(:ends_outside(index)) => "regions[{index}] ends past the end of the code"
       code.Problem(:handler_outside(index)) =>
         "regions[{index}] has a handler past the end of the code"
+      code.Problem(:handler_dead(index, block)) => {
+        name = json.quote(function.blocks[block].name)
+        "regions[{index}] protects live code, but its handler is in {name}, which is dead"
+      }
       nesting.Crossing { first, second } =>
         "regions[{first}] and regions[{second}] overlap, but neither is inside the other"
     }

@@ -367,6 +367,16 @@ pub fn Layout.new_address(self, address: Address) -> Address {
   @start_of(block) + (address - @old_starts[block])
 }
 
+// Returns the dead block that an old address is in, if it's in one.
+pub fn Layout.dead_block_at(self, address: Address) -> Size? {
+  proved require address < @old_size()
+  claim (result is not none) == @is_dead_code(address)
+  claim if result is some(block) { block < @sizes.size }
+
+  block = index_at(@old_starts, address)
+  if @dead.has(block) { block } else { none }
+}
+
 // Code that moved as one piece: `length` instructions that used to begin at `old_start`.
 pub data Origin { old_start: Address, length: Address }
 
