@@ -14,7 +14,13 @@ pub data Invalid { message: Text }
 
 data Function is Json { blocks: List<Block>, regions: List<ListedRegion>, order: List<Text> }
 
-data Block { name: Text, size: Address, falls: Bool = false, jumps_to: Text? = none }
+data Block {
+  name: Text,
+  size: Address,
+  falls: Bool = false,
+  jumps_to: Text? = none,
+  dead: Bool = false,
+}
 
 Block is Json { null_is_none = false }
 
@@ -26,10 +32,15 @@ spec fn says(source: [u8], function: Function) -> Bool {
   is_utf8(json.unmarked(source)) and json.means_strictly(json.unmarked(source), function)
 }
 
+spec fn is_dead(function: Function, index: Int) -> Bool {
+  function.blocks.get(index) is some(block) and block.dead
+}
+
 spec fn has_blocks_of(layout: Layout, function: Function) -> Bool {
   layout.sizes.size == function.blocks.size
     and layout.order.size == function.order.size
     and every index, block in function.blocks { layout.sizes[index] == block.size }
+    and every index: Size { layout.dead.has(index) == is_dead(function, index) }
     and every position, name in function.order {
       function.blocks.get(layout.order[position]) is some(block) and block.name == name
     }
@@ -39,10 +50,11 @@ spec fn index_of(function: Function, name: Str) -> Size? {
   function.blocks.find_where(block => block.name == name)
 }
 
-// A block jumps to the one that it names, or falls into the next one that isn't empty.
+// A live block jumps to the one that it names, or falls into the next one that isn't empty.
 spec fn listed_exit(function: Function, index: Size) -> Exit? {
   opaque
   block = try function.blocks.get(index)
+  if block.dead { return none }
   if block.jumps_to is some(name) { return :jumps(try index_of(function, name)) }
   if not block.falls { return none }
   :falls(index + 1 + try function.blocks[index + 1..].find_where(next => next.size > 0))
@@ -106,21 +118,31 @@ spec fn has_valid_exit(function: Function, index: Int) -> Bool {
   }
 }
 
-// The size of the code, with the jumps that this order adds and without those that it drops.
+// True unless the block is live and goes on to one that's dead.
+spec fn has_live_target(function: Function, index: Size) -> Bool {
+  exit = listed_exit(function, index) else return true
+  not is_dead(function, exit.target())
+}
+
+// The size of the live code, with the jumps that this order adds and without those that it drops.
 spec fn final_size_of(function: Function) -> Int {
   opaque
   sizes = function.blocks.map(block => block.size)
   order = function.order.map(name => index_of(function, name) else 0)
   handlers = function.regions.map(region => region.handler)
+  dead = function.dead_blocks()
   range_list(0, sizes.size).sum(index => {
+    if is_dead(function, index) { return 0 }
     exit = if Size.of(index) is some(block) { listed_exit(function, block) } else { none }
-    (sizes.get(index) else 0) + growth(right_jump(sizes, Set(), order, handlers, index, exit))
+    (sizes.get(index) else 0) + growth(right_jump(sizes, dead, order, handlers, index, exit))
   })
 }
 
 spec fn has_valid_layout(function: Function) -> Bool {
   has_valid_blocks(function)
-    and every index in 0..function.blocks.size { has_valid_exit(function, index) }
+    and every index in 0..function.blocks.size {
+      has_valid_exit(function, index) and has_live_target(function, index)
+    }
     and final_size_of(function) <= 4_294_967_295
 }
 
@@ -231,8 +253,9 @@ fn Function.layout(self) -> Layout {
   prove sizes.sum() == size_of(self)
   exits = @exits(indexes)
   handlers = @regions.map(region => region.handler)
-  proof has_final_size(self, sizes, order, exits, handlers)
-  Layout(sizes, order, exits, handlers) catch problem {
+  dead = @dead_blocks()
+  proof has_final_size(self, sizes, dead, order, exits, handlers)
+  Layout(sizes, order, exits, handlers, dead) catch problem {
     message = match problem {
       :too_large => "the code has more than {max_code_size.with_commas()} instructions"
       :grows_too_large =>
@@ -245,18 +268,31 @@ fn Function.layout(self) -> Layout {
   }
 }
 
+fn Function.dead_blocks(self) -> Set<Size> {
+  claim every index: Size { result.has(index) == is_dead(self, index) }
+
+  var dead = Set<Size>()
+  for index, block in @blocks {
+    if block.dead { dead.add(index) }
+  }
+
+  dead
+}
+
 proof fn has_final_size(
   function: Function,
   sizes: [Address],
+  dead: Set<Size>,
   order: [Size],
   exits: Map<Size, Exit>,
   handlers: [u32],
 ) {
   require sizes == function.blocks.map(block => block.size)
+  require identical(dead, function.dead_blocks())
   require order == function.order.map(name => index_of(function, name) else 0)
   require handlers == function.regions.map(region => region.handler)
   require every index: Size { exits.get(index) == listed_exit(function, index) }
-  claim final_size(sizes, Set(), order, exits, handlers) == final_size_of(function)
+  claim final_size(sizes, dead, order, exits, handlers) == final_size_of(function)
 }
 
 // True if the map has each block's index by its name, and nothing else.
@@ -265,14 +301,20 @@ spec fn is_index(indexes: Map<Str, Size>, blocks: [Block]) -> Bool {
     and every at, block in blocks { indexes.get(block.name) == at }
 }
 
+// A dead block's exit is checked, and then left out with the block.
 fn Function.exits(self, indexes: Map<Str, Size>) -> Map<Size, Exit> {
   proved require is_index(indexes, @blocks)
-  claim succeeds == every index in 0..@blocks.size { has_valid_exit(self, index) }
+  claim succeeds == every index in 0..@blocks.size {
+    has_valid_exit(self, index) and has_live_target(self, index)
+  }
+
   claim if succeeds {
     every index: Size { result.get(index) == listed_exit(self, index) }
   }
 
-  claim if succeeds { are_valid(result, @blocks.map(block => block.size), Set()) }
+  claim if succeeds {
+    are_valid(result, @blocks.map(block => block.size), @dead_blocks())
+  }
 
   var exits = Map<Size, Exit>()
   for index in 0..@blocks.size {
@@ -280,7 +322,10 @@ fn Function.exits(self, indexes: Map<Str, Size>) -> Map<Size, Exit> {
       exits.get(at) == if at < index { listed_exit(self, at) } else { none }
     }
 
-    if @exit_of(index, indexes) is some(exit) { exits[index] = exit }
+    exit = @exit_of(index, indexes) else continue
+    if @blocks[index].dead { continue }
+    refuse_dead_target(@blocks, index, exit)
+    exits[index] = exit
   }
 
   exits
@@ -289,7 +334,7 @@ fn Function.exits(self, indexes: Map<Str, Size>) -> Map<Size, Exit> {
 fn Function.exit_of(self, index: Size, indexes: Map<Str, Size>) -> Exit? {
   proved require index < @blocks.size and is_index(indexes, @blocks)
   claim succeeds == has_valid_exit(self, index)
-  claim if succeeds { result == listed_exit(self, index) }
+  claim if succeeds and not is_dead(self, index) { result == listed_exit(self, index) }
   claim if succeeds and result is some(exit) {
     @blocks[index].size > 0
       and exit.target() < @blocks.size
@@ -317,6 +362,17 @@ fn Function.exit_of(self, index: Size, indexes: Map<Str, Size>) -> Exit? {
   }
 
   fail invalid_block(block, "falls, but no block after it has any code")
+}
+
+fn refuse_dead_target(blocks: [Block], index: Size, exit: Exit) {
+  (verb, target) = match exit {
+    :falls(target) => ("falls into", blocks[target])
+    :jumps(target) => ("jumps to", blocks[target])
+  }
+
+  if target.dead {
+    fail invalid_block(blocks[index], "{verb} {json.quote(target.name)}, which is dead")
+  }
 }
 
 fn invalid_block(block: Block, fault: Str) -> Invalid {

@@ -77,6 +77,10 @@ test "the new fields can't be null, repeated or of another type" {
     `"jumps_to": null`,
     `"jumps_to": 1`,
     `"jumps_to": "b", "jumps_to": "b"`,
+    `"dead": null`,
+    `"dead": 1`,
+    `"dead": "true"`,
+    `"dead": false, "dead": false`,
   )
   expect refusal(`"size": 4`, `"size": 4, ` + field).starts_with(`"blocks[0].`)
 }
@@ -101,6 +105,50 @@ test "an added jump makes no room for a region or a handler" {
   expect parse(source).code.size() == 7
   expect parse(source.replace(`"end": 3`, `"end": 7`)) fails Invalid { .. }
   expect parse(source.replace(`"handler": 4`, `"handler": 6`)) fails Invalid { .. }
+}
+
+test "a block is dead only if it's marked true" {
+  source = sample.replace(`"size": 4`, `"size": 4, "dead": true`)
+  read = parse(source.replace(`"size": 2`, `"size": 2, "dead": false`)).code
+  expect read.layout.dead.keys() == [0] and read.size() == 2
+}
+
+test "a live block can't go on to a dead one, even if live code comes after that" {
+  rest = `}, {"name": "gap", "size": 0}, {"name": "cut", "size": 1, "dead": true}`
+  expect refusal(`"size": 4}`, `"size": 4, "falls": true` + rest)
+    == `block "a" falls into "cut", which is dead`
+  expect refusal(`"size": 4}`, `"size": 4, "jumps_to": "cut"` + rest)
+    == `block "a" jumps to "cut", which is dead`
+}
+
+test "a live block falls past a dead one that's empty" {
+  gap = `{"name": "gap", "size": 0, "dead": true}`
+  source = sample.replace(`"size": 4}`, `"size": 4, "falls": true}, ` + gap)
+  read = parse(source.replace(`["b", "a"]`, `["b", "a", "gap"]`))
+  expect read.code.layout.exits == Map.of_pairs([(0, Exit.falls(2))])
+}
+
+test "a dead block may go on to a dead one, and gains no jump" {
+  exit = each(`"falls": true`, `"jumps_to": "a"`, `"jumps_to": "b"`)
+  source = sample.replace(`"size": 4`, `"size": 4, "dead": true, ` + exit)
+  read = parse(source.replace(`"size": 2`, `"size": 2, "dead": true`)).code
+  expect read.layout.jumps.is_empty() and read.size() == 0
+}
+
+test "a dead block's exit and size have to be valid as before" {
+  expect refusal(`"size": 4`, `"size": 4, "dead": true, "falls": true, "jumps_to": "b"`)
+    == `block "a" both falls and jumps`
+  expect refusal(`"size": 4`, `"size": 0, "dead": true, "jumps_to": "b"`)
+    == `block "a" is empty, so it can't jump`
+  expect refusal(`"size": 2`, `"size": 2, "dead": true, "falls": true`)
+    == `block "b" falls, but no block after it has any code`
+  expect refusal(`"size": 4`, `"size": 4294967294, "dead": true`)
+    == "the code has more than 4,294,967,295 instructions"
+}
+
+test "it names the region whose dead handler is needed, and that handler's block" {
+  expect refusal(`"size": 2`, `"size": 2, "dead": true`)
+    == `regions[0] protects live code, but its handler is in "b", which is dead`
 }
 
 test "it says what's wrong with a region" {
