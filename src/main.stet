@@ -63,6 +63,7 @@ spec fn layout_line_for(parsed: Input, position: Int) -> [u8] {
   unquoted = parsed.names.get(position) else return []
   name = json.quote(unquoted)
   range = "{layout.new_starts[position]}..{layout.new_starts[position + 1]}"
+  if layout.dead.has(layout.order[position]) { return "block {name} {range}, left out\n".bytes }
   match layout.jumps.get(layout.order[position]) {
     none => "block {name} {range}\n".bytes
     some(:added(to)) => "block {name} {range}, jump added to {layout.start_of(to)}\n".bytes
@@ -173,7 +174,9 @@ fn block_line(parsed: Input, position: Size) -> Text {
   claim result.bytes == layout_line_for(parsed, position)
 
   layout = parsed.code.layout
-  jump = match layout.jumps.get(layout.order[position]) {
+  block = layout.order[position]
+  fate = match layout.jumps.get(block) {
+    none if layout.dead.has(block) => ", left out"
     none => ""
     some(:added(target)) => ", jump added to {layout.start_of(target)}"
     some(:kept(target)) => ", jump kept to {layout.start_of(target)}"
@@ -181,7 +184,7 @@ fn block_line(parsed: Input, position: Size) -> Text {
   }
 
   name = json.quote(parsed.names[position])
-  "block {name} {layout.new_starts[position]}..{layout.new_starts[position + 1]}{jump}\n"
+  "block {name} {layout.new_starts[position]}..{layout.new_starts[position + 1]}{fate}\n"
 }
 
 fn listing(entries: [Entry]) -> Text {
