@@ -151,6 +151,55 @@ test "it agrees with the model when a jump changes a range that's about to be sp
   expect_model_output(Model(protected + steps, endings), seed, stretch.scale)
 }
 
+// Marks one block after another as dead. A mark that has to be refused is taken off again, so that
+// the later ones are tried on a valid function.
+fn expect_model_output_with_dead(take model: Model, picks: [u8], seed: u64, scale: u32) {
+  order = model.shuffled_order(seed)
+  for pick in picks {
+    marked = model.with_dead(pick)
+    Stdout.out.clear()
+    if marked.needs_dead_code(order, scale) {
+      Fs.files["function"] = marked.source(order, scale, seed).bytes
+      Log.lines.clear()
+      expect run_with("function --layout -o refused") == 1
+      expect Stdout.out == "" and not Fs.files.has("refused")
+      expect Log.lines.size == 1 and Log.lines[0].ends_with("which is dead")
+    } else {
+      expect_model_output(marked, seed, scale)
+      model = marked
+    }
+  }
+}
+
+type Picks = List<u8> where 1 <= it.size <= 8
+
+test "it agrees with the model on what's left out or refused when blocks are dead" (
+  steps: List<Step>,
+  endings: List<Ending>,
+  picks: Picks,
+  seed: u64,
+) {
+  expect_model_output_with_dead(Model(steps, endings), picks, seed, scale: 1)
+}
+
+test "it agrees with the model when a dead block changes a range that's about to be split" (
+  steps: FewSteps,
+  endings: List<Ending>,
+  pick: u8,
+  seed: u64,
+  stretch: Stretch,
+) {
+  protected: List<Step> = [
+    :begin_any_try(0, 1),
+    :emit(1),
+    :end_block,
+    :emit(1),
+    :end_block,
+    :emit(1),
+  ]
+  expect_model_output_with_dead(Model(protected + steps, endings), [pick], seed, stretch.scale)
+}
+
 test "a function with no code has an empty table" {
   Fs.files["function"] = `{"blocks": [], "regions": [], "order": []}`.bytes
   expect run_with("function -o table") == 0 and saved("table").is_empty() and Stdout.out == ""

@@ -32,6 +32,7 @@ data Link { ending: Ending, target: Size }
 pub type Model {
   blocks: List<List<Instruction>>,
   links: List<Link?>,
+  dead: List<Size> = [],
   pub readonly regions: List<Region>,
 }
 
@@ -80,6 +81,11 @@ pub fn Model.new(steps: [Step], endings: [Ending] = []) -> Model {
   Model { blocks, links, regions }
 }
 
+// The same function, with one more of its blocks marked as dead.
+pub fn Model.with_dead(self, pick: u8) -> Model {
+  Model { ..self, dead: @dead + [pick % @blocks.size] }
+}
+
 pub fn Model.old_order(self) -> List<Size> { List<Size>.filled_by(@blocks.size, index => index) }
 
 pub fn Model.shuffled_order(self, seed: u64) -> List<Size> {
@@ -90,6 +96,7 @@ pub fn Model.shuffled_order(self, seed: u64) -> List<Size> {
 
 // A block's final code in this order, with each old instruction stretched into `scale` of them.
 fn Model.pieces(self, order: [Size], index: Size, scale: u32) -> List<Piece> {
+  if @dead.has(index) { return [] }
   var pieces = @blocks[index].map(each => Piece {
     old_address: each.old_address,
     landing: each.landing,
@@ -98,7 +105,8 @@ fn Model.pieces(self, order: [Size], index: Size, scale: u32) -> List<Piece> {
 
   link = @links[index] else return pieces
   position = order.find(index) else panic("it was left out")
-  follower = order[position + 1..].first_where(other => @blocks[other].size > 0)
+  follower =
+    order[position + 1..].first_where(other => @blocks[other].size > 0 and not @dead.has(other))
   last = pieces.size - 1
   if link.ending is :falls and follower != link.target {
     pieces.push(Piece { old_address: none, landing: pieces[last].landing, length: 1 })
@@ -116,6 +124,16 @@ fn Model.pieces(self, order: [Size], index: Size, scale: u32) -> List<Piece> {
 }
 
 fn length_of(pieces: [Piece]) -> Int { pieces.sum(piece => piece.length) }
+
+// True if the final code would go on to a block that's left out, or send an error to one.
+pub fn Model.needs_dead_code(self, order: [Size], scale: u32) -> Bool {
+  left_out = @dead.flat_map(index => @blocks[index].map(each => each.old_address))
+  order.filter(index => not @dead.has(index)).any(index => {
+    if @links[index] is some(link) and @dead.has(link.target) { return true }
+    @pieces(order, index, scale)
+      .any(piece => piece.landing is some(landing) and left_out.has(landing.handler))
+  })
+}
 
 // All of the final code, with its handlers in final addresses.
 fn Model.moved(self, order: [Size], scale: u32) -> List<Piece> {
@@ -147,7 +165,9 @@ pub fn Model.layout_lines(self, order: [Size], scale: u32) -> Text {
   for index in order {
     size = length_of(@pieces(order, index, scale))
     lines.add("block \"b{index}\" {starts[index]}..{starts[index] + size}")
-    if @links[index] is some(link) {
+    if @dead.has(index) {
+      lines.add(", left out")
+    } else if @links[index] is some(link) {
       growth = size - @blocks[index].size * scale
       if growth > 0 { lines.add(", jump added to {starts[link.target]}") }
       if growth < 0 { lines.add(", jump dropped") }
@@ -162,9 +182,10 @@ pub fn Model.layout_lines(self, order: [Size], scale: u32) -> Text {
   lines
 }
 
-// The same function, as the real program takes it. Only `source` can say how its blocks end.
+// The same function, as the real program takes it. Only `source` can say how its blocks end, or
+// that they're dead.
 pub fn Model.code(self, order: [Size]) -> Code {
-  require every link in @links { link is none }
+  require @dead.is_empty() and every link in @links { link is none }
 
   Code(Layout(@blocks.map(block => block.size), order), @regions)
 }
@@ -174,7 +195,8 @@ pub fn Model.code(self, order: [Size]) -> Code {
 // first.
 pub fn Model.source(self, order: [Size], scale: u32, seed: u64) -> Text {
   blocks = List.filled_by(@blocks.size, index => {
-    block = json.object().put("name", "b{index}").put("size", @blocks[index].size * scale)
+    var block = json.object().put("name", "b{index}").put("size", @blocks[index].size * scale)
+    if @dead.has(index) { block = block.put("dead", true) }
     link = @links[index] else return block.finish()
     if link.ending is :falls { return block.put("falls", true).finish() }
     block.put("jumps_to", "b{link.target}").finish()
