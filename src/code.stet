@@ -1,6 +1,6 @@
 // A function whose blocks have moved, and where an error at each of its instructions has to go.
 import ./engine { Address, Landing, Region }
-import ./layout { Layout, handlers_are_kept }
+import ./layout { Layout, handlers_are_kept, nothing_is_lost, only_kept_code_is_placed }
 import ./nesting { Crossing, Nesting, crosses, encloses, is_innermost }
 
 // Each case holds the index of the region that's at fault.
@@ -61,22 +61,71 @@ pub fn Code.new(take layout: Layout, regions: [Region]) -> Code {
 
   proof handlers_are_kept(layout, handlers_of(regions))
   nested = Nesting(regions)
-  if not layout.dead.is_empty() { refuse_dead_handlers(layout, nested) }
+  refuse_dead_handlers(layout, nested)
   Code { layout, nesting: nested }
 }
 
 // Walks the final code, since a region that gets no entry there doesn't need its handler.
 fn refuse_dead_handlers(layout: Layout, nested: Nesting) {
+  proved require every region in nested.regions { region.landing.handler < layout.old_size() }
+  claim if succeeds {
+    every index in 0..nested.regions.size { not needs_dead_handler(layout, nested.regions, index) }
+  }
+
+  claim if fails {
+    fails Problem.handler_dead(index, block)
+      and needs_dead_handler(layout, nested.regions, index)
+      and block < layout.sizes.size
+  }
+
+  if layout.dead.is_empty() { return }  // Such a function doesn't pay for the walk.
+
   var start: Address = 0
   while start < layout.size() {
+    invariant every to in 0..start { has_live_handler(layout, nested.regions, to) }
+
     origin = layout.origin(start)
+    proof only_kept_code_is_placed(layout, origin.old_start, start)
     stretch = nested.stretch_at(origin.old_start)
     if stretch.region is some(index)
         and layout.dead_block_at(nested.regions[index].landing.handler) is some(block) {
       fail Problem.handler_dead(index, block)
     }
 
-    start += min(origin.length, stretch.end - origin.old_start)
+    end = start + min(origin.length, stretch.end - origin.old_start)
+    prove every to in start..end { has_live_handler(layout, nested.regions, to) } by {
+      prove layout.stands_for(origin.old_start + (to - start), to)
+      prove is_innermost(nested.regions, origin.old_start + (to - start), stretch.region)
+    }
+
+    start = end
+  }
+
+  proof needs_no_dead_handler(layout, nested.regions)
+}
+
+// `to` is a new address.
+spec fn has_live_handler(layout: Layout, regions: [Region], to: Int) -> Bool {
+  opaque
+  every from in 0..layout.old_size() {
+    every index, region in regions {
+      if layout.stands_for(from, to) and is_innermost(regions, from, index) {
+        not layout.is_dead_code(region.landing.handler)
+      }
+    }
+  }
+}
+
+proof fn needs_no_dead_handler(layout: Layout, regions: [Region]) {
+  require every to in 0..layout.size() { has_live_handler(layout, regions, to) }
+  claim every index in 0..regions.size { not needs_dead_handler(layout, regions, index) }
+
+  prove every from in 0..layout.old_size() {
+    if layout.keeps(from) {
+      any to in 0..layout.size() { layout.stands_for(from, to) }
+    }
+  } by {
+    if layout.keeps(from) { nothing_is_lost(layout, from) }
   }
 }
 
@@ -149,5 +198,9 @@ pub fn Code.run_from(self, start: Address) -> Run {
   end = start + min(origin.length, stretch.end - origin.old_start)
   innermost = stretch.region else return Run { end, landing: none }
   Landing { handler, depth } = @nesting.regions[innermost].landing
+  proof only_kept_code_is_placed(@layout, origin.old_start, start)
+  prove not needs_dead_handler(@layout, @nesting.regions, innermost)
+  prove is_innermost(@nesting.regions, origin.old_start, innermost)
+  prove @layout.keeps(handler)
   Run { end, landing: Landing { handler: u32(@layout.new_address(handler)), depth } }
 }

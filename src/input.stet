@@ -1,10 +1,10 @@
 // Reads a function's blocks, regions and new order from JSON, as README.md describes.
 import json { Json }
-import ./code { Code }
+import ./code { Code, needs_dead_handler }
 import ./engine { Address, Landing, Region, max_code_size }
-import ./jumps { Exit, are_valid, growth, right_jump }
+import ./jumps { Exit, Jump, are_valid, growth, right_jump }
 import ./layout { Layout, final_size }
-import ./nesting
+import ./nesting { is_innermost }
 
 // `names` has the blocks' names, in the new order.
 pub type Input { pub readonly code: Code, pub readonly names: List<Text> }
@@ -124,17 +124,22 @@ spec fn has_live_target(function: Function, index: Size) -> Bool {
   not is_dead(function, exit.target())
 }
 
+// What this order does at the end of a block.
+spec fn jump_of(function: Function, index: Int) -> Jump? {
+  sizes = function.blocks.map(block => block.size)
+  order = function.order.map(name => index_of(function, name) else 0)
+  handlers = function.regions.map(region => region.handler)
+  exit = if Size.of(index) is some(block) { listed_exit(function, block) } else { none }
+  right_jump(sizes, function.dead_blocks(), order, handlers, index, exit)
+}
+
 // The size of the live code, with the jumps that this order adds and without those that it drops.
 spec fn final_size_of(function: Function) -> Int {
   opaque
   sizes = function.blocks.map(block => block.size)
-  order = function.order.map(name => index_of(function, name) else 0)
-  handlers = function.regions.map(region => region.handler)
-  dead = function.dead_blocks()
   range_list(0, sizes.size).sum(index => {
     if is_dead(function, index) { return 0 }
-    exit = if Size.of(index) is some(block) { listed_exit(function, block) } else { none }
-    (sizes.get(index) else 0) + growth(right_jump(sizes, dead, order, handlers, index, exit))
+    (sizes.get(index) else 0) + growth(jump_of(function, index))
   })
 }
 
@@ -159,14 +164,58 @@ spec fn has_valid_regions(function: Function) -> Bool {
   }
 }
 
+spec fn old_start_of(function: Function, index: Int) -> Int {
+  sizes = function.blocks.map(block => block.size)
+  if 0 <= index <= sizes.size { sizes[..index].sum() } else { 0 }
+}
+
+spec fn is_dead_code(function: Function, address: Int) -> Bool {
+  opaque
+  any index in 0..function.blocks.size {
+    is_dead(function, index)
+      and old_start_of(function, index) <= address < old_start_of(function, index + 1)
+  }
+}
+
+spec fn is_dropped_jump(function: Function, address: Int) -> Bool {
+  opaque
+  any index in 0..function.blocks.size {
+    jump_of(function, index) is some(:dropped) and address == old_start_of(function, index + 1) - 1
+  }
+}
+
+spec fn regions_of(function: Function) -> [Region] {
+  function.regions.map(listed => Region {
+    start: listed.start,
+    end: listed.end,
+    landing: Landing { handler: listed.handler, depth: listed.depth },
+  })
+}
+
+// True if the region's handler is dead, though it's the innermost at an instruction that's kept.
+spec fn loses_handler(function: Function, index: Int) -> Bool {
+  opaque
+  region = function.regions.get(index) else return false
+  is_dead_code(function, region.handler) and any address in region.start..region.end {
+    address < size_of(function)
+      and not is_dead_code(function, address)
+      and not is_dropped_jump(function, address)
+      and is_innermost(regions_of(function), address, index)
+  }
+}
+
+spec fn is_valid(function: Function) -> Bool {
+  has_valid_layout(function)
+    and has_valid_regions(function)
+    and every index in 0..function.regions.size { not loses_handler(function, index) }
+}
+
 pub fn parse(source: [u8]) -> Input {
   claim if succeeds { describes(source, result) }
 
   // Every valid function is accepted, and no other is.
   claim every function: Function {
-    if says(source, function) {
-      succeeds == (has_valid_layout(function) and has_valid_regions(function))
-    }
+    if says(source, function) { succeeds == is_valid(function) }
   }
 
   claim never panics
@@ -194,7 +243,7 @@ pub fn parse(source: [u8]) -> Input {
 }
 
 fn Function.code(self) -> Code {
-  claim succeeds == (has_valid_layout(self) and has_valid_regions(self))
+  claim succeeds == is_valid(self)
   claim if succeeds {
     has_blocks_of(result.layout, self)
       and has_exits_of(result.layout, self)
@@ -210,6 +259,10 @@ fn Function.code(self) -> Code {
     index < @regions.size and @regions[index].handler >= size_of(self)
   }
 
+  claim if fails code.Problem.handler_dead(index, block) {
+    loses_handler(self, index) and block < @blocks.size
+  }
+
   claim if fails nesting.Crossing { first, second } {
     first < @regions.size and second < @regions.size and crosses(@regions[first], @regions[second])
   }
@@ -219,7 +272,33 @@ fn Function.code(self) -> Code {
     Region { start: listed.start, end: listed.end, landing }
   })
 
-  Code(@layout(), regions)
+  moved = @layout()
+  proof loses_the_same_handlers(self, moved, regions)
+  Code(moved, regions)
+}
+
+spec fn has_jumps_of(layout: Layout, function: Function) -> Bool {
+  opaque
+  every index: Size { layout.jumps.get(index) == jump_of(function, index) }
+}
+
+proof fn loses_the_same_handlers(function: Function, layout: Layout, regions: [Region]) {
+  require has_blocks_of(layout, function), has_jumps_of(layout, function)
+  require regions == regions_of(function)
+  claim every index: Int {
+    needs_dead_handler(layout, regions, index) == loses_handler(function, index)
+  }
+
+  prove layout.sizes == function.blocks.map(block => block.size)
+  prove layout.old_size() == size_of(function)
+  prove every index, start in layout.old_starts { start == old_start_of(function, index) }
+  prove every address: Int {
+    layout.is_dead_code(address) == is_dead_code(function, address)
+  }
+
+  prove every address: Int {
+    layout.is_dropped_jump(address) == is_dropped_jump(function, address)
+  }
 }
 
 fn Function.layout(self) -> Layout {
@@ -227,6 +306,7 @@ fn Function.layout(self) -> Layout {
   claim if succeeds {
     has_blocks_of(result, self)
       and has_exits_of(result, self)
+      and has_jumps_of(result, self)
       and result.old_size() == size_of(self)
   }
 

@@ -223,6 +223,7 @@ pub spec fn Layout.is_dropped_jump(self, address: Int) -> Bool {
 
 // `address` is an old one.
 pub spec fn Layout.is_dead_code(self, address: Int) -> Bool {
+  opaque
   any block in 0..@sizes.size {
     @dead.has(block) and @old_starts[block] <= address < @old_starts[block + 1]
   }
@@ -230,6 +231,7 @@ pub spec fn Layout.is_dead_code(self, address: Int) -> Bool {
 
 // True if the instruction that was at this address has to be in the final code.
 pub spec fn Layout.keeps(self, address: Int) -> Bool {
+  opaque
   0 <= address < @old_size() and not @is_dead_code(address) and not @is_dropped_jump(address)
 }
 
@@ -313,9 +315,38 @@ pub proof fn nothing_is_lost(layout: Layout, from: Address) {
   prove layout.moves(from, layout.new_address(from))
 }
 
+// Neither dead code nor a dropped jump is in the final code, and no jump is added after either.
+pub proof fn only_kept_code_is_placed(layout: Layout, from: Int, to: Int) {
+  require layout.stands_for(from, to)
+  claim layout.keeps(from)
+
+  moved_code_is_kept(layout, from, if layout.moves(from, to) { to } else { to - 1 })
+}
+
+proof fn moved_code_is_kept(layout: Layout, from: Int, to: Int) {
+  require layout.moves(from, to)
+  claim layout.keeps(from)
+
+  starts_are_sorted(layout)
+  moves_inside(layout, from, to)
+  block = index_at(layout.old_starts, from)
+  prove every other in 0..layout.sizes.size {
+    if layout.old_starts[other] <= from < layout.old_starts[other + 1] { other == block }
+  }
+
+  prove from - layout.old_starts[block] < layout.new_size_of(block)
+  prove not layout.is_dead_code(from)
+  prove not layout.is_dropped_jump(from)
+}
+
 // The harm that the rule for jumps has to prevent: a block that goes on to the wrong code.
 pub proof fn blocks_reach_their_targets(layout: Layout, handlers: [u32], position: Size) {
   require layout.has_right_jumps(handlers), position < layout.order.size
+
+  // It never goes on to a block that's left out.
+  claim if layout.exits.get(layout.order[position]) is some(exit) {
+    not layout.dead.has(exit.target())
+  }
 
   // It jumps to its own target, or has no jump and ends just where its target starts. A block with
   // no target is left as it was.
