@@ -82,6 +82,7 @@ fn refuse_dead_handlers(layout: Layout, nested: Nesting) {
 
   var start: Address = 0
   while start < layout.size() {
+    // No error in the final code before `start` goes to a dead handler.
     invariant every to in 0..start { has_live_handler(layout, nested.regions, to) }
 
     origin = layout.origin(start)
