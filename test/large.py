@@ -55,26 +55,31 @@ def entries_of(landings, moved):
                 yield piece[0], len(piece), depth, new_address[handler]
 
 
-def add_exits(listed, landings, regions, blocks, order):
+def add_exits(listed, landings, regions, blocks, order, dead):
     """Makes most of the listed blocks fall or jump. Returns each block's final instructions and the
     layout. An added jump is a new instruction, whose landing is added to the others."""
     with_code = [index for index, block in enumerate(blocks) if block]
     old_next = dict(zip(with_code, with_code[1:]))
-    placed = [index for index in order if blocks[index]]
+    live = [index for index in with_code if index not in dead]
+    placed = [index for index in order if blocks[index] and index not in dead]
     followers = dict(zip(placed, placed[1:]))
     handlers = {region["handler"] for region in regions}
 
     final, jumps = [list(block) for block in blocks], {}
-    for index in with_code:
+    for index in sorted(dead):
+        listed[index]["dead"], final[index] = True, []
+        if blocks[index]:
+            listed[index]["jumps_to"] = f"b{rng.choice(with_code)}"
+    for index in live:
         last, follower, choice = blocks[index][-1], followers.get(index), rng.random()
-        if choice < 0.4 and index in old_next:
+        if choice < 0.4 and index in old_next and old_next[index] not in dead:
             listed[index]["falls"] = True
             if follower != old_next[index]:
                 final[index].append(len(landings))
                 landings.append(landings[last])
                 jumps[index] = "added", old_next[index]
         elif choice < 0.9:
-            target = rng.choice([index, rng.choice(with_code), followers.get(index, index)])
+            target = rng.choice([index, rng.choice(live), followers.get(index, index)])
             listed[index]["jumps_to"] = f"b{target}"
             if target == follower and last not in handlers:
                 final[index].pop()
@@ -89,11 +94,11 @@ def add_exits(listed, landings, regions, blocks, order):
         if index in jumps:
             fate, target = jumps[index]
             lines.append(f", jump {fate}" + ("" if target is None else f" to {starts[target]}"))
-        lines.append("\n")
+        lines.append(", left out\n" if index in dead else "\n")
     return final, "".join(lines)
 
 
-def check(landings, regions, blocks, has_exits=False):
+def check(landings, regions, blocks, has_exits=False, dead=frozenset()):
     """Runs the program, and returns the entries that it agreed with."""
     order = rng.sample(range(len(blocks)), len(blocks))
     listed = [{"name": f"b{index}", "size": len(block)} for index, block in enumerate(blocks)]
@@ -101,7 +106,7 @@ def check(landings, regions, blocks, has_exits=False):
     if has_exits:
         # Half of the blocks stay in the old order, so that some still run into their targets.
         order[: len(order) // 2] = sorted(order[: len(order) // 2])
-        blocks, layout = add_exits(listed, landings, regions, blocks, order)
+        blocks, layout = add_exits(listed, landings, regions, blocks, order, dead)
     entries = list(entries_of(landings, [old for index in order for old in blocks[index]]))
 
     with open("function.json", "w") as file:
@@ -131,3 +136,8 @@ assert any(length == MAX_LENGTH for _, length, _, _ in entries)
 
 # More blocks than 16 bits can count, which gain and lose jumps. Many are empty or shrink to nothing.
 check(*compile_function(80_000, 2, 80_000, depths=[0, 1]), has_exits=True)
+
+# A third of the blocks are dead, but none that has a handler, which is among the first four addresses.
+landings, regions, blocks = compile_function(80_000, 2, 80_000, depths=[0, 1])
+dead = {index for index, block in enumerate(blocks) if block.start >= 4 and rng.random() < 1 / 3}
+check(landings, regions, blocks, has_exits=True, dead=dead)
