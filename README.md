@@ -27,7 +27,7 @@ address counts instructions from 0, and a range leaves out its end.
 
 | Field | What it lists |
 |-|-|
-| `blocks` | Each block's `name` and `size`, in the old order, and optionally `falls` or `jumps_to`. The sizes add up to at most 4,294,967,295, and so does the final code. |
+| `blocks` | Each block's `name` and `size`, in the old order, and optionally `dead`, and `falls` or `jumps_to`. The sizes add up to at most 4,294,967,295, and so does the final code. |
 | `regions` | Each region's `start`, `end` and `handler`, in old addresses, and its saved stack `depth`, from 0 to 65,535. Regions may nest, but not cross. Of two with the same range, the first is the inner one. |
 | `order` | Every block's name, once, in the new order. |
 
@@ -37,7 +37,7 @@ address counts instructions from 0, and a range leaves out its end.
 itself. A block can't do both, its target has to exist, and neither of them may be empty. Sizes,
 regions and handlers are given as they were before the move, so only `order` has to change.
 
-A block's follower is the next one in `order` whose size in the input isn't 0.
+A block's follower is the next live one in `order` whose size in the input isn't 0.
 - A falling block whose follower isn't its target gains a jump, which is protected as the
   instruction before it.
 - A jumping block whose follower is its target loses its jump, unless that's a region's handler.
@@ -54,6 +54,24 @@ where the target now starts.
     2..4 -> handler 6, depth 1
     8..11 -> handler 6, depth 1
 
+### Dead blocks
+`"dead": true` leaves a block out of the final code, so it takes no room and gains no jump. `false`
+is the same as no mark, and any other value is refused. Nothing else in the input changes: the block
+is still in `order`, and still counts in the old addresses and in the limit on the input's sizes. It
+may be empty, and may keep its `falls` or `jumps_to`, which still has to be valid. A region that
+covers only dead code gets no entry.
+
+    $ tmp/main examples/dead_branch.json --layout
+    block "test" 0..1, jump dropped
+    block "then" 1..1, left out
+    block "else" 1..3
+    block "join" 3..5
+    block "catch" 5..7, jump kept to 3
+    1..3 -> handler 5, depth 1
+
+The input is refused if the code that's left still needs a dead block. That's when a live block
+falls or jumps to one, or when an instruction that's kept has its innermost region's handler in one.
+
 ### Exit codes and time
 It exits with 1 if the input is invalid, 2 for a wrong argument or a file that can't be read or
 written, and 3 if the table fails a check. If the Rust code crashes, it exits with 101 and outputs no
@@ -67,19 +85,22 @@ take many hours if all of it were protected.
 ## What's proved
 **From the input to the function**
 - The blocks, the order and the regions that the command works on are just the ones that the JSON
-  lists, with the same names, numbers and targets, and at the same indexes.
-- JSON of the form above is accepted if it keeps the rules in that table and those for jumps, and
-  each region and handler is inside the code as it was before the move. Any other is refused. When a
-  region is found to end outside the code, to have its handler there or to cross another, the index
-  that's found is of a region that does.
+  lists, with the same names, numbers and dead marks, and at the same indexes. Each live block has
+  the target that's listed.
+- JSON of the form above is accepted if it keeps the rules in that table and those for jumps and
+  dead blocks, and each region and handler is inside the code as it was before the move. Any other
+  is refused. When a region is found to end outside the code, to have its handler there, to cross
+  another or to need a dead handler, the index that's found is of a region that does.
 - Reading a function and working out its entries always end, and never crash while memory lasts.
 
 **From the function to the final code**
-- A jump is added or dropped just where the rules above say, and no other block changes its size.
-- Every block that falls or jumps either ends in a jump to its own target, or ends just where that
-  target starts. No target is past the last instruction, even if it has shrunk to nothing.
-- The move keeps each block together, loses no instruction but a dropped jump, and gives no two the
-  same address. No handler is dropped.
+- A dead block takes no room, gains no jump, and has no instruction in the final code.
+- A jump is added or dropped just where the rules above say, and no other live block changes its size.
+- Every live block that falls or jumps either ends in a jump to its own target, or ends just where
+  that target starts. Its target isn't dead, or past the last instruction, even if it has shrunk to
+  nothing.
+- The move keeps each block together, loses no live instruction but a dropped jump, and gives no two
+  the same address. No handler is a dropped jump, and none that the final code needs is dead.
 
 **From the final code to the entries**
 - At every protected instruction, the first matching entry has the depth of the innermost region
@@ -96,7 +117,8 @@ take many hours if all of it were protected.
   function in the file that was named.
 - The bytes that are saved are the ones that were checked. The listing has a line for each entry in
   those bytes, in order and with its numbers. With `--layout`, it first has a line for each block of
-  the code that they were checked for, with its name, its range and its jump. It has nothing else.
+  the code that they were checked for, with its name, its range, and its jump or that it's left out.
+  It has nothing else.
 - It only saves to `--out`, and only after the system has said that this isn't the input, and that
   it's either /dev/null or neither standard output nor standard error.
 - Apart from `--help`, it exits with 0 only if it has listed the table, and saved it if it was asked
@@ -123,5 +145,6 @@ Nothing is proved about the Rust code, so its work is checked each time.
 - That the table, the listing and the messages each arrive by themselves, in real files and pipes.
 - That the Rust code passes the checks, and that its lookup takes the first of several matches.
 - The tests also compare the saved bytes, the entries and the layout with two plain models, on
-  generated functions, on a table of over 65,536 entries and on 80,000 blocks with jumps. They
-  compare the lookup's answers with those from the old writer's table when no block moves.
+  generated functions, on a table of over 65,536 entries and on 80,000 blocks with jumps and dead
+  blocks. They compare the lookup's answers with those from the old writer's table when no block
+  moves.
