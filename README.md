@@ -84,21 +84,18 @@ take many hours if all of it were protected.
 
 ## What's proved
 **From the input to the function**
-- The blocks, the order and the regions that the command works on are just the ones that the JSON
-  lists, with the same names, numbers and dead marks, and at the same indexes. Each live block has
-  the target that's listed.
-- JSON of the form above is accepted if it keeps the rules in that table and those for jumps and
-  dead blocks, and each region and handler is inside the code as it was before the move. Any other
-  is refused. When a region is found to end outside the code, to have its handler there, to cross
-  another or to need a dead handler, the index that's found is of a region that does.
+- The command works on just the blocks, order and regions that the JSON lists, with the same names,
+  numbers and dead marks. Each live block has the target that's listed.
+- The reader accepts a function if it keeps the rules above, and its regions and handlers are inside
+  the code as it was before the move. It refuses any other.
 - Reading a function and working out its entries always end, and never crash while memory lasts.
 
 **From the function to the final code**
 - A dead block takes no room, gains no jump, and has no instruction in the final code.
 - A jump is added or dropped just where the rules above say, and no other live block changes its size.
 - Every live block that falls or jumps either ends in a jump to its own target, or ends just where
-  that target starts. Its target isn't dead, or past the last instruction, even if it has shrunk to
-  nothing.
+  that target starts. The target is never dead. Even if it has shrunk to nothing, there's an
+  instruction where it starts.
 - The move keeps each block together, loses no live instruction but a dropped jump, and gives no two
   the same address. No handler is a dropped jump, and none that the final code needs is dead.
 
@@ -107,8 +104,7 @@ take many hours if all of it were protected.
   that enclosed it, and the new address of that region's handler. No entry matches an unprotected
   instruction, and an added jump gets the same answer as the instruction before it. So splitting
   leaves no gap, and merging never mixes handlers or depths.
-- That rule allows one answer at each instruction. It never lets an error escape from protected
-  code, skip a tighter region or jump out of the function.
+- An error never escapes from protected code, skips a tighter region or jumps out of the function.
 - The entries are in order of address, and none is empty, overlaps another or passes the end of the
   code. Neighbors with the same handler and depth are merged, unless the first is full.
 
@@ -116,17 +112,21 @@ take many hours if all of it were protected.
 - Nothing is saved or listed until the encoded table has passed both of the checks below, for the
   function in the file that was named.
 - The bytes that are saved are the ones that were checked. The listing has a line for each entry in
-  those bytes, in order and with its numbers. With `--layout`, it first has a line for each block of
-  the code that they were checked for, with its name, its range, and its jump or that it's left out.
-  It has nothing else.
-- It only saves to `--out`, and only after the system has said that this isn't the input, and that
-  it's either /dev/null or neither standard output nor standard error.
+  those bytes, in order, and nothing else. With `--layout`, it first has a line for each block of
+  the code that the table was checked for.
+- The command only saves to `--out`, and only once the system has said that this isn't the input.
+  It asks when the run starts, and not again.
 - Apart from `--help`, it exits with 0 only if it has listed the table, and saved it if it was asked
-  to. It exits with 1 just when the input is refused, and with 3 just when a check fails. A check
-  only fails if the Rust code gave a wrong answer or the wrong bytes.
+  to. It exits with 1 just when the reader refuses, and with 3 just when a check fails.
+- Neither check turns down a right table, as long as the Rust lookup answers rightly.
 
-The proofs rely on Stet's library, including its JSON reader, to do what it claims. They stop at the
-calls to Rust and to the system.
+**Where the proofs stop**
+- They show that any table that's output is right. That a valid input always gets its table, and not
+  an error from the command, is only tested.
+- They only know of the jumps that `falls` and `jumps_to` list. If a conditional branch still goes
+  to a dead block, nothing here notices.
+- They rely on Stet's library, including its JSON reader, to do what it claims. They don't cover the
+  Rust code or the system.
 
 ## What's checked on every run
 Nothing is proved about the Rust code, so its work is checked each time.
@@ -137,12 +137,13 @@ Nothing is proved about the Rust code, so its work is checked each time.
   too.
 
 ## What's only tested
-- The form of the JSON, which the proofs take as given: its fields' names, which may be left out,
-  the range of each number, and that a region can't end before it starts.
-- The wording of each refusal, and which block a refusal names.
+- The form of the JSON, which the proofs take as given: its fields' names, which may be left out and
+  what that means, the range of each number, and that a region can't end before it starts.
+- The message of each refusal, including which block or region it names.
 - Exit code 2, and that `--out` is replaced whole or not at all when the program is killed, the
   power or the disk fails, or two runs overlap.
-- That the table, the listing and the messages each arrive by themselves, in real files and pipes.
+- That `--out` is refused if it's where the listing or the messages go, so that no text ends up in
+  the table.
 - That the Rust code passes the checks, and that its lookup takes the first of several matches.
 - The tests also compare the saved bytes, the entries and the layout with two plain models, on
   generated functions, on a table of over 65,536 entries and on 80,000 blocks with jumps and dead
