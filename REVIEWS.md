@@ -45,3 +45,39 @@ out" in the layout. These six left the claims of their file proved, which README
 - Using /dev/stderr as the path of standard output, in the test for a shared `--out`.
 - Printing a block's index in place of the region's, in a refusal.
 - Taking a missing `dead` as true.
+
+## 2027-01-09, second review, at commit 16ae2af
+No bug was found. This review looked where the first didn't, and left out what's called proved.
+
+### What was tried
+All of it was run on built programs.
+- **Running the final code.** 27,000 small functions: three blocks of 15 kinds in every mix and
+  order, and every three ranges over four instructions. For the 11,937 valid ones, the code was
+  emitted from `--layout`. Each instruction went on to the same one as before the move, and the saved
+  table sent its error to the same handler and depth. Each refusal named a fault that the input had.
+- **"As before, and no slower".** 3,000 random functions gave the same output, messages and exit
+  codes as the builds from before dead blocks (2124adb) or before jumps (921cc22). On five large
+  inputs the tables were the same too. Times were within about 5%, after 31 more runs of the three
+  that looked slower at first.
+- **The JSON reader.** About 11,900 copies of one input, with a byte or a value changed at every
+  place, against Python's reader. Every malformed one exited with 1 and a message of one line.
+- **A faulty engine,** in a scratch copy. A stray byte, a lost or doubled entry, and one wrong answer
+  at a batch's edge or at an added jump each exited with 3. A panic, an abort and an early exit each
+  gave 101. None printed a listing or touched the earlier table. A stray print stayed out of both.
+- **About 60 command lines:** mistyped options, `..` through a linked folder, the input reached by
+  /dev/stdin or /dev/fd, names that aren't UTF-8, an empty environment and a missing main.foreign.
+- **Interruptions:** SIGINT, SIGTERM, SIGHUP and a pause of 12 s during the check, and a reader that
+  waits 12 s, on a blocking and a nonblocking pipe.
+- **Input meant to be slow:** a name of 30 million characters, 200,000 names that differ only in the
+  middle, handlers 65,536 apart, and 500,000 regions in orders that are bad for a sort. Each took
+  under 2 s.
+
+### For the owner to decide
+Neither breaks the spec, and each was seen. The first review's six points still await an answer.
+1. **The function's first block can be marked dead.** With the blocks `entry` and `catch`, marking
+   `entry` dead exits with 0 and puts `catch` at address 0. The input doesn't say where the function
+   starts, so only the engine can notice that its entry is gone. Should that be refused?
+2. **An added jump can go to the very next instruction.** Let `a` fall into `b`, and let `c` be just
+   a jump to `b`. The order `a`, `c`, `b` gives `"a" 0..3, jump added to 3`, since `c` shrinks to
+   nothing but still counts as a follower. The jumps ticket asks for that, and it only wastes an
+   instruction.
