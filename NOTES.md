@@ -1,13 +1,5 @@
 # Notes
 
-## Open questions about the spec
-The ticket for `dead` doesn't say what happens when live code still needs a dead block. Leaving the
-block out would break rule 1 or rule 8, so these inputs are refused with exit 1. Is that what you want?
-- A live block jumps to a dead one, or falls into one. A fall isn't passed on to the next live block,
-  since that was never its target.
-- An instruction that's kept has its innermost region's handler in a dead block. The error isn't
-  passed on to an outer region.
-
 ## Rules that must always hold
 1. An error at any instruction that's kept reaches the innermost handler that enclosed it before the
    blocks moved, at that handler's final address and with its saved stack depth. An added jump is
@@ -35,11 +27,14 @@ block out would break rule 1 or rule 8, so these inputs are refused with exit 1.
 - An empty block or an empty region is allowed, and gets no entry. But an empty block can't fall,
   jump or be a target.
 - A block's follower is the next live one in the new order whose size in the input isn't 0. A block
-  that loses its only instruction, a jump, still counts, and a jump to it goes to where it now sits.
+  that loses its only instruction, a jump, still counts, and a jump to it goes to where it now sits. A
+  jump that's added over it stays, even if that goes to the very next instruction.
 - A dead block may be empty, and is still listed once in `order`. Its own `falls` or `jumps_to` has
   to be valid, but its target may be dead. `--layout` shows it as an empty range, "left out".
-- A region's handler may be dead if the region gets no entry: all that it covers is dead code,
-  dropped jumps or inner regions.
+- A live block that falls or jumps to a dead one is refused. A fall isn't passed on to the next live
+  block, since that was never its target.
+- A region's handler may be dead only if the region gets no entry: all that it covers is dead code,
+  dropped jumps or inner regions. Otherwise it's refused, and errors aren't passed to an outer region.
 - The input's sizes, with the dead blocks, and the final code, without them, each have to fit in
   4,294,967,295 instructions.
 - A long range is split into entries of 65,535 instructions, and then one for what's left.

@@ -72,7 +72,13 @@ covers only dead code gets no entry.
 The input is refused if the code that's left still needs a dead block. That's when a live block
 falls or jumps to one, or when an instruction that's kept has its innermost region's handler in one.
 
-### Exit codes and time
+### What the engine has to look after
+- The input doesn't say where the function starts, so its first block may be moved or dead like any
+  other. The engine has to keep track of its entry.
+- The input doesn't list conditional branches. If one still goes to a dead block, nothing here
+  notices.
+
+### Exit codes and limits
 It exits with 1 if the input is invalid, 2 for a wrong argument or a file that can't be read or
 written, and 3 if the table fails a check. If the Rust code crashes, it exits with 101 and outputs no
 table.
@@ -81,6 +87,9 @@ The engine's lookup scans the table from the top, so the check's time grows with
 entries. A million instructions with 14,000 entries take about 4 seconds, and ten times both would
 take a hundred times as long. The largest function takes half a minute with two entries, and would
 take many hours if all of it were protected.
+
+A limit on file sizes has to allow 520 KiB, which is bash's `ulimit -f 520`. Under `ulimit -f 512`,
+even a small function exits with 101 and "too many open files".
 
 ## What's proved
 **From the input to the function**
@@ -123,8 +132,7 @@ take many hours if all of it were protected.
 **Where the proofs stop**
 - They show that any table that's output is right. That a valid input always gets its table, and not
   an error from the command, is only tested.
-- They only know of the jumps that `falls` and `jumps_to` list. If a conditional branch still goes
-  to a dead block, nothing here notices.
+- They only know of the jumps that `falls` and `jumps_to` list.
 - They rely on Stet's library, including its JSON reader, to do what it claims. They don't cover the
   Rust code or the system.
 

@@ -341,3 +341,78 @@ test "a dead block still has to be in the order" {
   expect exit_code == 1 and Stdout.out == ""
   expect Log.lines == [`range-table: the order leaves out "debug"`]
 }
+
+test "a live block can't fall into a dead one" {
+  exit_code = run_on(
+    "function --layout",
+    blocks: [
+      `{"name": "test", "size": 2, "falls": true}`,
+      `{"name": "then", "size": 2, "dead": true}`,
+      `{"name": "else", "size": 2}`,
+    ],
+    regions: [],
+    order: `["test", "then", "else"]`,
+  )
+  expect exit_code == 1 and Stdout.out == ""
+  expect Log.lines == [`range-table: block "test" falls into "then", which is dead`]
+}
+
+test "an outer region doesn't take the place of one whose handler is dead" {
+  exit_code = run_on(
+    "function",
+    blocks: [
+      `{"name": "body", "size": 3}`,
+      `{"name": "catch", "size": 1, "dead": true}`,
+      `{"name": "outer", "size": 1}`,
+    ],
+    regions: [
+      `{"start": 1, "end": 2, "handler": 3, "depth": 1}`,
+      `{"start": 0, "end": 3, "handler": 4, "depth": 0}`,
+    ],
+    order: `["body", "catch", "outer"]`,
+  )
+  expect exit_code == 1 and Stdout.out == ""
+  expect Log.lines.size == 1 and Log.lines[0].contains("regions[0]")
+}
+
+test "the first block may be dead" {
+  exit_code = run_on(
+    "function --layout",
+    blocks: [
+      `{"name": "entry", "size": 2, "dead": true}`,
+      `{"name": "body", "size": 2}`,
+      `{"name": "catch", "size": 1}`,
+    ],
+    regions: [`{"start": 0, "end": 4, "handler": 4, "depth": 0}`],
+    order: `["entry", "body", "catch"]`,
+  )
+  expect exit_code == 0
+  expect Stdout.out == """
+    block "entry" 0..0, left out
+    block "body" 0..2
+    block "catch" 2..3
+    0..2 -> handler 2, depth 0
+
+    """
+}
+
+test "a jump that's added over a block that shrank to nothing stays" {
+  exit_code = run_on(
+    "function --layout",
+    blocks: [
+      `{"name": "a", "size": 2, "falls": true}`,
+      `{"name": "b", "size": 2}`,
+      `{"name": "c", "size": 1, "jumps_to": "b"}`,
+    ],
+    regions: [`{"start": 0, "end": 2, "handler": 3, "depth": 1}`],
+    order: `["a", "c", "b"]`,
+  )
+  expect exit_code == 0
+  expect Stdout.out == """
+    block "a" 0..3, jump added to 3
+    block "c" 3..3, jump dropped
+    block "b" 3..5
+    0..3 -> handler 4, depth 1
+
+    """
+}
