@@ -107,6 +107,13 @@ fn refuse_shared_file(out: Path, function: Path) {
   }
 }
 
+// True if --out was found not to be shared once both checks had ended. They can take minutes, and a
+// build may change links meanwhile.
+spec fn is_still_free(out: Path, function: Path) -> Bool {
+  after check.verify returned _ { refuse_shared_file(out, function) returned _ }
+    and after encoding.verify returned _ { refuse_shared_file(out, function) returned _ }
+}
+
 fn run(options: Options) {
   // It reads the file that was named, and saves only to --out, once it knows that isn't shared.
   claim io.read.calls.size <= 1
@@ -115,9 +122,14 @@ fn run(options: Options) {
   }
 
   claim before io.save(path, _) {
-    options.out is some(out)
-      and path == out.path()
-      and refuse_shared_file(path, options.function.path()) returned _
+    options.out is some(out) and path == out.path() and is_still_free(path, options.function.path())
+  }
+
+  // A shared --out is refused before any work is done, too.
+  claim before io.read(_, _) {
+    if options.out is some(out) {
+      refuse_shared_file(out.path(), options.function.path()) returned _
+    }
   }
 
   // It only succeeds once it has listed the whole table, and saved that same one if it was asked
