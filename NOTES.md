@@ -19,6 +19,9 @@
    region, even one that's empty or covers only dead code.
 10. No instruction of a dead block is in the final code, and it gains no jump. Apart from that and
     rule 9, no instruction is added or lost.
+11. The table never replaces the input, or shares a place other than /dev/null with the listing or
+    the messages, within the limits in README.md. Every refusal of `--out` applies at the start, and
+    again after the checks.
 
 ## Other rules
 - The table's format stands: 32-bit addresses, a 16-bit length and a 16-bit stack depth.
@@ -41,5 +44,7 @@
 - A function with nothing protected has an empty table, which is saved as an empty file.
 - A JSON field that's unknown, repeated or null is refused. So is a missing one, except for `falls`,
   `jumps_to` and `dead`.
+- After the checks, "the input" is both what its name now leads to and the file that was read, under
+  any name, so long as that file's size and time haven't changed.
 - `--out` replaces its file whole or not at all, except that a path in /dev is written directly. The
   table is saved before it's listed, so it stays saved if the listing can't be written.

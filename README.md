@@ -20,7 +20,8 @@ Building needs `cargo` and a C compiler. The program needs the folder main.forei
 Each line is an entry, in new addresses. `--out` saves the encoded table, whose format is in
 engine/src/lib.rs. Without it, the table is only checked and listed. The table needs a file to
 itself, so `--out` may not be the input, or where the listing or the messages go, unless that's
-/dev/null.
+/dev/null. That's looked at when the run starts, and again after the checks, just before saving. A
+change after that last look isn't noticed.
 
 The input is a JSON object with three fields, as in [that example](examples/cold_block.json). An
 address counts instructions from 0, and a range leaves out its end.
@@ -123,8 +124,8 @@ even a small function exits with 101 and "too many open files".
 - The bytes that are saved are the ones that were checked. The listing has a line for each entry in
   those bytes, in order, and nothing else. With `--layout`, it first has a line for each block of
   the code that the table was checked for.
-- The command only saves to `--out`, and only once the system has said that this isn't the input.
-  It asks when the run starts, and not again.
+- The command only saves to `--out`, and only once the system has said that this isn't the file that
+  the input's name leads to. It asks before it reads the input, and again after both checks.
 - Apart from `--help`, it exits with 0 only if it has listed the table, and saved it if it was asked
   to. It exits with 1 just when the reader refuses, and with 3 just when a check fails.
 - Neither check turns down a right table, as long as the Rust lookup answers rightly.
@@ -152,6 +153,8 @@ Nothing is proved about the Rust code, so its work is checked each time.
   power or the disk fails, or two runs overlap.
 - That `--out` is refused if it's where the listing or the messages go, so that no text ends up in
   the table.
+- That the file that was read isn't replaced when it has been moved to `--out` during the check, or
+  when its name has been linked elsewhere.
 - That the Rust code passes the checks, and that its lookup takes the first of several matches.
 - The tests also compare the saved bytes, the entries and the layout with two plain models, on
   generated functions, on a table of over 65,536 entries and on 80,000 blocks with jumps and dead

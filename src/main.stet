@@ -29,7 +29,7 @@ claim before io.write_stdout(printed) {
   }
 }
 
-claim never uses files except [io.read, io.is_same_file, io.save]
+claim never uses files except [io.read, io.stat, io.is_same_file, io.save]
 claim never uses Stdout except [cli.read, cli.report, io.write_stdout]
 
 // True if `parsed` is the function that was read, the bytes are just the writer's entries for it,
@@ -107,6 +107,16 @@ fn refuse_shared_file(out: Path, function: Path) {
   }
 }
 
+// `as_read` is the file that the function was read from, which may have lost that name since.
+fn save_table(encoded: [u8], out: Path, function: Path, as_read: io.Stat?) {
+  refuse_shared_file(out, function)
+  found = io.stat(out)
+
+  // The size and the time are compared too, since a new file may reuse a removed one's inode.
+  if found is not none and found == as_read { fail Clash.input }
+  io.save(out, encoded)
+}
+
 // True if --out was found not to be shared once both checks had ended. They can take minutes, and a
 // build may change links meanwhile.
 spec fn is_still_free(out: Path, function: Path) -> Bool {
@@ -156,13 +166,17 @@ fn run(options: Options) {
 
   if options.out is some(out) { refuse_shared_file(out.path(), options.function.path()) }
 
+  as_read = io.stat(options.function.path())
   parsed = input.parse(io.read(options.function.path()))
   entries = writer.write(parsed.code).entries
   encoded = Engine.encode(entries)
   check.verify(parsed.code, encoded)
   encoding.verify(entries, encoded)
 
-  if options.out is some(out) { io.save(out.path(), encoded) }
+  if options.out is some(out) {
+    save_table(encoded, out.path(), options.function.path(), as_read)
+  }
+
   io.write_stdout(
     if options.layout { layout_listing(parsed) + listing(entries) } else { listing(entries) }
   )
