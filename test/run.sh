@@ -46,3 +46,8 @@ cat > small.json <<'JSON'
 JSON
 expect_exit 2 small.json --out /dev/stdout
 test ! -s out
+
+# A path in /dev is written directly, even if it's a descriptor whose file isn't empty.
+expect_exit 0 small.json --out /dev/zero
+expect_exit 0 small.json --out /dev/fd/3 3>> table
+test "$(od -An -tx1 table | tr -d ' \n')" = 000000000100000001000000
