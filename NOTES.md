@@ -22,6 +22,8 @@
 11. The table never replaces the input, or shares a place other than /dev/null with the listing or
     the messages, within the limits in README.md. Every refusal of `--out` applies at the start, and
     again after the checks.
+12. Only the checked bytes reach `--out`. An ordinary file is replaced whole or not at all, unless
+    it's given by a path in /dev, such as /dev/fd/3.
 
 ## Other rules
 - The table's format stands: 32-bit addresses, a 16-bit length and a 16-bit stack depth.
@@ -46,5 +48,6 @@
   `jumps_to` and `dead`.
 - After the checks, "the input" is both what its name now leads to and the file that was read, under
   any name, so long as that file's size and time haven't changed.
-- `--out` replaces its file whole or not at all, except that a path in /dev is written directly. The
-  table is saved before it's listed, so it stays saved if the listing can't be written.
+- A pipe, or a path in /dev, is written directly. A named pipe is waited for with no time limit, and
+  `--out` is looked at once more when its reader comes.
+- The table is saved before it's listed, so it stays saved if the listing can't be written.

@@ -23,6 +23,14 @@ itself, so `--out` may not be the input, or where the listing or the messages go
 /dev/null. That's looked at when the run starts, and again after the checks, just before saving. A
 change after that last look isn't noticed.
 
+`--out` may be a pipe, as in `--out >(packer)`, or a named pipe, which waits for its reader. It gets
+just the table's bytes, once both checks have passed. If the write fails, as when the reader has
+gone, the command exits with 2 and lists nothing.
+- A named pipe is closed before the listing starts. One that the shell opened ends when the command
+  exits, so the listing has to be read meanwhile.
+- A run that fails before it saves never opens a named pipe, so its reader goes on waiting. To the
+  reader of `>(packer)`, that run looks like an empty table, so check the exit code.
+
 The input is a JSON object with three fields, as in [that example](examples/cold_block.json). An
 address counts instructions from 0, and a range leaves out its end.
 
@@ -121,9 +129,9 @@ even a small function exits with 101 and "too many open files".
 **From the entries to the output**
 - Nothing is saved or listed until the encoded table has passed both of the checks below, for the
   function in the file that was named.
-- The bytes that are saved are the ones that were checked. The listing has a line for each entry in
-  those bytes, in order, and nothing else. With `--layout`, it first has a line for each block of
-  the code that the table was checked for.
+- The bytes that are saved, or sent to a pipe, are the ones that were checked, and a pipe gets them
+  only once. The listing has a line for each entry in those bytes, in order, and nothing else. With
+  `--layout`, it first has a line for each block of the code that the table was checked for.
 - The command only saves to `--out`, and only once the system has said that this isn't the file that
   the input's name leads to. It asks before it reads the input, and again after both checks.
 - Apart from `--help`, it exits with 0 only if it has listed the table, and saved it if it was asked
@@ -155,6 +163,8 @@ Nothing is proved about the Rust code, so its work is checked each time.
   the table.
 - That the file that was read isn't replaced when it has been moved to `--out` during the check, or
   when its name has been linked elsewhere.
+- That a pipe is waited for, gets its end and stays a pipe, and that nothing is listed if its reader
+  has gone.
 - That the Rust code passes the checks, and that its lookup takes the first of several matches.
 - The tests also compare the saved bytes, the entries and the layout with two plain models, on
   generated functions, on a table of over 65,536 entries and on 80,000 blocks with jumps and dead

@@ -13,11 +13,8 @@ import ./input { Input }
 import ./writer
 
 // A table is only saved or listed once its very bytes have passed the check.
-claim before io.save(_, saved) {
-  any encoding.verify(entries, encoded) returned _ {
-    saved == encoded and any input.parse(_) returned parsed { is_checked(parsed, entries, saved) }
-  }
-}
+claim before io.save(_, saved) { is_checked_table(saved) }
+claim before io.File.add(_, sent) { is_checked_table(sent) }
 
 claim before io.write_stdout(printed) {
   any encoding.verify(entries, encoded) returned _ {
@@ -29,8 +26,23 @@ claim before io.write_stdout(printed) {
   }
 }
 
-claim never uses files except [io.read, io.stat, io.is_same_file, io.save]
+claim never uses files except [
+  io.read,
+  io.stat,
+  io.is_same_file,
+  io.save,
+  open_pipe,
+  io.File.add,
+  io.File.close,
+]
+
 claim never uses Stdout except [cli.read, cli.report, io.write_stdout]
+
+spec fn is_checked_table(bytes: [u8]) -> Bool {
+  any encoding.verify(entries, encoded) returned _ {
+    bytes == encoded and any input.parse(_) returned parsed { is_checked(parsed, entries, bytes) }
+  }
+}
 
 // True if `parsed` is the function that was read, the bytes are just the writer's entries for it,
 // and the Rust lookup has given the right answer from them at every instruction.
@@ -114,7 +126,29 @@ fn save_table(encoded: [u8], out: Path, function: Path, as_read: io.Stat?) {
 
   // The size and the time are compared too, since a new file may reuse a removed one's inode.
   if found is not none and found == as_read { fail Clash.input }
-  io.save(out, encoded)
+
+  if found?.kind == :pipe {
+    pipe = open_pipe(out)
+    refuse_shared_file(out, function)  // The wait for a reader can be longer than the checks.
+    pipe.add(encoded)
+    pipe.close()
+  } else {
+    io.save(out, encoded)
+  }
+}
+
+// Waits until the pipe has a reader. If the name comes to lead to an ordinary file meanwhile, this
+// fails, where file_changes.create or io.save_or_print would write over that file.
+fn open_pipe(path: Path) -> io.File {
+  claim never uses files except [Disk.open]
+  claim before Disk.open(at, mode, _) {
+    at is :path(opened) and opened == path and mode is :to_stream
+  }
+
+  match Disk.open(:path(path), :to_stream, :default) {
+    :ok(handle) => io.File.of(handle, path.display())
+    :failed(reason) => fail io.error(path, reason)
+  }
 }
 
 // True if --out was found not to be shared once both checks had ended. They can take minutes, and a
@@ -134,6 +168,13 @@ fn run(options: Options) {
   claim before io.save(path, _) {
     options.out is some(out) and path == out.path() and is_still_free(path, options.function.path())
   }
+
+  claim before open_pipe(path) {
+    options.out is some(out) and path == out.path() and is_still_free(path, options.function.path())
+  }
+
+  // A pipe gets the table only once.
+  claim io.File.add.calls.size <= 1
 
   // A shared --out is refused before any work is done, too.
   claim before io.read(_, _) {
@@ -158,7 +199,9 @@ fn run(options: Options) {
                 }
           }
         }
-        and (options.out is none or io.save(_, encoded) returned _)
+        and (options.out is none
+          or io.save(_, encoded) returned _
+          or (io.File.add(_, encoded) returned _ and io.File.close returned _))
     }
   }
 

@@ -1,4 +1,5 @@
 // These tests run the real main on a simulated machine, with the real Rust code.
+import file_details
 import system { FakeDisk, FakeEnv, FakeLog, FakeStdout }
 import ./model { Ending, Model, Step }
 
@@ -243,6 +244,13 @@ test "nor is a table whose entries aren't the ones that would be listed" {
   expect run_with("function -o table") == 3
   expect saved("table") == "earlier".bytes and Stdout.out == ""
   expect Log.lines == ["range-table: the check failed: entry 1 wasn't encoded as it was written"]
+}
+
+test "a pipe isn't even opened for a table that fails either check" {
+  file_details.make_pipe("pipe", 0o600)
+  Engine.encode.answer_next(each([], Engine.encode(cold_block_entries()) + [0]))
+  expect run_with("function -o pipe") == 3 and Stdout.out == ""
+  expect Disk.open(mode: :to_stream) never called
 }
 
 test "the input is never overwritten" {

@@ -83,3 +83,16 @@ assert through_shell("cat > received")[:2] == (1, b"")
 assert pathlib.Path("received").read_bytes() == b""
 with running("fifo") as run:
     assert outcome(run)[:2] == (1, b"")
+
+# While it waits for a reader, the pipe's name is taken by a link to the input or to the listing.
+write_function(1)
+source = pathlib.Path("f.json").read_bytes()
+for target in ["f.json", "/dev/stdout"]:
+    os.mkfifo("replaced")
+    os.symlink(target, "link")
+    with running("replaced") as run:
+        expect_to_wait(run)
+        os.rename("link", "replaced")
+        assert outcome(run)[:2] == (2, b""), target
+    assert pathlib.Path("f.json").read_bytes() == source
+    os.remove("replaced")
