@@ -6,6 +6,7 @@ import cli
 import io
 import json
 import system
+import unix { Terminal }
 import ./check
 import ./encoding { encodes }
 import ./engine { Engine, Entry, Landing }
@@ -100,6 +101,7 @@ table Clash | message: Str {
 }
 
 fn null_device() -> Path { "/dev/null" }
+fn own_terminal() -> Path { "/dev/tty" }
 fn standard_output() -> Path { "/dev/stdout" }
 fn standard_error() -> Path { "/dev/stderr" }
 
@@ -110,6 +112,14 @@ fn refuse_shared_file(out: Path, function: Path) {
       and (io.is_same_file(out, null_device()) returned true
         or (io.is_same_file(out, standard_output()) returned false
           and io.is_same_file(out, standard_error()) returned false))
+  }
+
+  // /dev/tty is a file of its own, but what it's sent goes to a terminal that has another name.
+  claim if succeeds {
+    io.is_same_file(out, null_device()) returned true
+      or io.is_same_file(out, own_terminal()) returned false
+      or (Terminal.is_terminal(:output) returned false
+        and Terminal.is_terminal(:error) returned false)
   }
 
   if io.is_same_file(out, function) { fail Clash.input }
