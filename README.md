@@ -20,8 +20,11 @@ Building needs `cargo` and a C compiler. The program needs the folder main.forei
 Each line is an entry, in new addresses. `--out` saves the encoded table, whose format is in
 engine/src/lib.rs. Without it, the table is only checked and listed. The table needs a file to
 itself, so `--out` may not be the input, or where the listing or the messages go, unless that's
-/dev/null. That's looked at when the run starts, and again after the checks, just before saving. A
-change after that last look isn't noticed.
+/dev/null.
+- That's looked at when the run starts, and again after the checks, just before saving. A change
+  after that last look isn't noticed.
+- /dev/tty, by that name or a link, is refused whenever the listing or the messages go to a terminal.
+  The reverse isn't noticed: sending those to /dev/tty, with the terminal's own name as `--out`.
 
 `--out` may be a pipe, as in `--out >(packer)`, or a named pipe, which waits for its reader. It gets
 just the table's bytes, once both checks have passed. If the write fails, as when the reader has
@@ -160,7 +163,7 @@ Nothing is proved about the Rust code, so its work is checked each time.
 - Exit code 2, and that `--out` is replaced whole or not at all when the program is killed, the
   power or the disk fails, or two runs overlap.
 - That `--out` is refused if it's where the listing or the messages go, so that no text ends up in
-  the table.
+  the table. That includes /dev/tty.
 - That the file that was read isn't replaced when it has been moved to `--out` during the check, or
   when its name has been linked elsewhere.
 - That a pipe is waited for, gets its end and stays a pipe, and that nothing is listed if its reader

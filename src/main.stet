@@ -127,6 +127,9 @@ fn refuse_shared_file(out: Path, function: Path) {
   if io.is_same_file(out, standard_output()) or io.is_same_file(out, standard_error()) {
     fail Clash.stream
   }
+
+  uses_terminal = Terminal.is_terminal(:output) or Terminal.is_terminal(:error)
+  if uses_terminal and io.is_same_file(out, own_terminal()) { fail Clash.stream }
 }
 
 // `as_read` is the file that the function was read from, which may have lost that name since.
