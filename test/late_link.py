@@ -1,5 +1,6 @@
 #!/usr/bin/env python3
-"""Runs the built program, $PROGRAM, and makes --out a link to the input during the check."""
+"""Runs the built program, $PROGRAM, and makes --out a link to the input, the listing or the
+messages during the check."""
 import json
 import os
 import pathlib
@@ -14,14 +15,21 @@ source = json.dumps({
     "order": ["body"],
 }).encode()
 
+REFUSALS = {
+    "f.json": b"range-table: the table would overwrite the input\n",
+    "/dev/stdout": b"range-table: --out is where the listing or the messages go\n",
+    "/dev/stderr": b"range-table: --out is where the listing or the messages go\n",
+}
+
 function = pathlib.Path("f.json")
 function.write_bytes(source)
 command = [os.environ["PROGRAM"], "f.json", "--out", "table.bin"]
-with subprocess.Popen(command, stdout=subprocess.PIPE, stderr=subprocess.PIPE) as run:
-    time.sleep(0.5)
-    os.symlink("f.json", "table.bin")
-    listing, messages = run.communicate()
+for target, refusal in REFUSALS.items():
+    with subprocess.Popen(command, stdout=subprocess.PIPE, stderr=subprocess.PIPE) as run:
+        time.sleep(0.5)
+        os.symlink(target, "table.bin")
+        listing, messages = run.communicate()
 
-assert function.read_bytes() == source, f"the input was replaced, with exit code {run.returncode}"
-assert (run.returncode, listing) == (2, b"")
-assert messages == b"range-table: the table would overwrite the input\n", messages
+    assert function.read_bytes() == source, f"the input was replaced, with exit code {run.returncode}"
+    assert (run.returncode, listing, messages) == (2, b"", refusal), (target, messages)
+    os.remove("table.bin")
