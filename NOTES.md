@@ -48,6 +48,7 @@
   `jumps_to` and `dead`.
 - After the checks, "the input" is both what its name now leads to and the file that was read, under
   any name, so long as that file's size and time haven't changed.
-- A pipe, or a path in /dev, is written directly. A named pipe is waited for with no time limit, and
-  `--out` is looked at once more when its reader comes.
+- A pipe, or a path in /dev, is written directly. A named pipe is waited for with no time limit, even
+  if it's given as /dev/fd/3 and an earlier reader has gone. `--out` is looked at once more when its
+  reader comes.
 - The table is saved before it's listed, so it stays saved if the listing can't be written.

@@ -100,8 +100,8 @@ entries. A million instructions with 14,000 entries take about 4 seconds, and te
 take a hundred times as long. The largest function takes half a minute with two entries, and would
 take many hours if all of it were protected.
 
-A limit on file sizes has to allow 520 KiB, which is bash's `ulimit -f 520`. Under `ulimit -f 512`,
-even a small function exits with 101 and "too many open files".
+A limit on file sizes has to allow 520 KiB, which is bash's `ulimit -f 520`, or the saved table if
+that's larger. Under `ulimit -f 512`, even a small function exits with 101 and "too many open files".
 
 ## What's proved
 **From the input to the function**
