@@ -262,6 +262,11 @@ test "a missing input, or an output that can't be saved, is reported" {
   expect Log.lines.any(line => line.contains("no such file or folder"))
 }
 
+test "the report of a missing input names it" {
+  expect run_with("f.json") == 2 and Stdout.out == ""
+  expect Log.lines == [`range-table: "f.json": no such file or folder`]
+}
+
 test "a wrong argument is reported, and nothing is output" {
   expect run_with(each("", "function extra", "function --out", "function --in table")) == 2
   expect saved("table") == "earlier".bytes and Stdout.out == "" and Log.lines.size == 1
