@@ -4,13 +4,13 @@
 // own lookup, and lists its entries.
 import cli
 import io
-import json
 import system
 import unix { Terminal }
 import ./check
 import ./encoding { encodes }
-import ./engine { Engine, Entry, Landing }
+import ./engine { Engine, Entry }
 import ./input { Input }
+import ./listing { describe, layout_lines_for, lines_for }
 import ./writer
 
 // A table is only saved or listed once its very bytes have passed the check.
@@ -54,34 +54,6 @@ spec fn is_checked(parsed: Input, entries: [Entry], encoded: [u8]) -> Bool {
       and any writer.write(given) returned written {
         identical(given, parsed.code) and written.entries == entries
       }
-  }
-}
-
-// A line for each entry, in order, and nothing else.
-spec fn lines_for(entries: [Entry]) -> [u8] {
-  entries.flat_map(entry => {
-    range = "{entry.start}..{entry.start + entry.length}"
-    "{range} -> handler {entry.landing.handler}, depth {entry.landing.depth}\n".bytes
-  })
-}
-
-// A line for each block, in the new order, and nothing else.
-spec fn layout_lines_for(parsed: Input) -> [u8] {
-  range_list(0, parsed.names.size).flat_map(position => layout_line_for(parsed, position))
-}
-
-spec fn layout_line_for(parsed: Input, position: Int) -> [u8] {
-  opaque
-  layout = parsed.code.layout
-  unquoted = parsed.names.get(position) else return []
-  name = json.quote(unquoted)
-  range = "{layout.new_starts[position]}..{layout.new_starts[position + 1]}"
-  if layout.dead.has(layout.order[position]) { return "block {name} {range}, left out\n".bytes }
-  match layout.jumps.get(layout.order[position]) {
-    none => "block {name} {range}\n".bytes
-    some(:added(to)) => "block {name} {range}, jump added to {layout.start_of(to)}\n".bytes
-    some(:kept(to)) => "block {name} {range}, jump kept to {layout.start_of(to)}\n".bytes
-    some(:dropped) => "block {name} {range}, jump dropped\n".bytes
   }
 }
 
@@ -234,50 +206,12 @@ fn run(options: Options) {
   }
 
   io.write_stdout(
-    if options.layout { layout_listing(parsed) + listing(entries) } else { listing(entries) }
+    if options.layout {
+      listing.of_layout(parsed) + listing.of_entries(entries)
+    } else {
+      listing.of_entries(entries)
+    }
   )
-}
-
-fn layout_listing(parsed: Input) -> Text {
-  claim result.bytes == layout_lines_for(parsed)
-
-  var lines = ""
-  for position in 0..parsed.names.size {
-    invariant lines.bytes == range_list(0, position).flat_map(each => layout_line_for(parsed, each))
-
-    lines.add(block_line(parsed, position))
-  }
-
-  lines
-}
-
-fn block_line(parsed: Input, position: Size) -> Text {
-  proved require position < parsed.names.size
-  claim result.bytes == layout_line_for(parsed, position)
-
-  layout = parsed.code.layout
-  block = layout.order[position]
-  fate = match layout.jumps.get(block) {
-    none if layout.dead.has(block) => ", left out"
-    none => ""
-    some(:added(target)) => ", jump added to {layout.start_of(target)}"
-    some(:kept(target)) => ", jump kept to {layout.start_of(target)}"
-    some(:dropped) => ", jump dropped"
-  }
-
-  name = json.quote(parsed.names[position])
-  "block {name} {layout.new_starts[position]}..{layout.new_starts[position + 1]}{fate}\n"
-}
-
-fn listing(entries: [Entry]) -> Text {
-  claim result.bytes == lines_for(entries)
-
-  entries.map(entry => "{entry.start}..{entry.end()} -> {describe(entry.landing)}\n").join("")
-}
-
-fn describe(landing: Landing?) -> Text {
-  Landing { handler, depth } = landing else return "no handler"
-  "handler {handler}, depth {depth}"
 }
 
 fn report(exit_code: u8, message: Str) -> u8 {

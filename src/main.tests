@@ -1,6 +1,7 @@
 // These tests run the real main on a simulated machine, with the real Rust code.
 import file_details
 import system { FakeDisk, FakeEnv, FakeLog, FakeStdout }
+import ./engine { Landing }
 import ./model { Ending, Model, Step }
 
 const cold_block: [u8] = embed "../examples/cold_block.json"
