@@ -66,11 +66,14 @@ data Options {
 
 Options is cli.Cli { function as "FUNCTION", out as "-o --out TABLE" }
 
-// True if --out was found not to be shared once both checks had ended. They can take minutes, and a
-// build may change links meanwhile.
-spec fn is_still_free(out: Path, function: Path) -> Bool {
-  after check.verify returned _ { refuse_shared_file(out, function) returned _ }
-    and after encoding.verify returned _ { refuse_shared_file(out, function) returned _ }
+// True if the path is --out, and was found not to be shared once both checks had ended. They can
+// take minutes, and a build may change links meanwhile.
+spec fn may_save_to(path: Path, options: Options) -> Bool {
+  function = options.function.path()
+  options.out is some(out)
+    and path == out.path()
+    and after check.verify returned _ { refuse_shared_file(path, function) returned _ }
+    and after encoding.verify returned _ { refuse_shared_file(path, function) returned _ }
 }
 
 fn run(options: Options) {
@@ -80,13 +83,8 @@ fn run(options: Options) {
     path == options.function.path() and max_bytes == system.no_limit
   }
 
-  claim before io.save(path, _) {
-    options.out is some(out) and path == out.path() and is_still_free(path, options.function.path())
-  }
-
-  claim before saving.open_pipe(path) {
-    options.out is some(out) and path == out.path() and is_still_free(path, options.function.path())
-  }
+  claim before io.save(path, _) { may_save_to(path, options) }
+  claim before saving.open_pipe(path) { may_save_to(path, options) }
 
   // A pipe gets the table only once.
   claim io.File.add.calls.size <= 1
@@ -122,18 +120,17 @@ fn run(options: Options) {
 
   claim encoding.verify.calls.size <= 1
 
-  if options.out is some(out) { refuse_shared_file(out.path(), options.function.path()) }
+  function = options.function.path()
+  if options.out is some(out) { refuse_shared_file(out.path(), function, as_read: none) }
 
-  as_read = io.stat(options.function.path())
-  parsed = input.parse(io.read(options.function.path()))
+  as_read = io.stat(function)
+  parsed = input.parse(io.read(function))
   entries = writer.write(parsed.code).entries
   encoded = Engine.encode(entries)
   check.verify(parsed.code, encoded)
   encoding.verify(entries, encoded)
 
-  if options.out is some(out) {
-    save_table(encoded, out.path(), options.function.path(), as_read)
-  }
+  if options.out is some(out) { save_table(encoded, out.path(), function, as_read) }
 
   io.write_stdout(
     if options.layout {

@@ -13,8 +13,12 @@ fn own_terminal() -> Path { "/dev/tty" }
 fn standard_output() -> Path { "/dev/stdout" }
 fn standard_error() -> Path { "/dev/stderr" }
 
-// The table has no header or count, so the engine would read any text in its file as more entries.
-pub fn refuse_shared_file(out: Path, function: Path) {
+// Makes every refusal of --out. The table may not replace the input, and it has no header or count,
+// so the engine would read any text in its file as more entries.
+//
+// `function` is the input's name, and `as_read` is the file that was read, which may have lost that
+// name since. `as_read` is none where there's no such file to protect.
+pub fn refuse_shared_file(out: Path, function: Path, as_read: io.Stat?) {
   claim if succeeds {
     io.is_same_file(out, function) returned false
       and (io.is_same_file(out, null_device()) returned true
@@ -38,19 +42,20 @@ pub fn refuse_shared_file(out: Path, function: Path) {
 
   uses_terminal = Terminal.is_terminal(:output) or Terminal.is_terminal(:error)
   if uses_terminal and io.is_same_file(out, own_terminal()) { fail Clash.stream }
-}
-
-// `as_read` is the file that the function was read from, which may have lost that name since.
-pub fn save_table(encoded: [u8], out: Path, function: Path, as_read: io.Stat?) {
-  refuse_shared_file(out, function)
-  found = io.stat(out)
 
   // The size and the time are compared too, since a new file may reuse a removed one's inode.
-  if found is not none and found == as_read { fail Clash.input }
+  if as_read is not none and io.stat(out) == as_read { fail Clash.input }
+}
 
-  if found?.kind == :pipe {
+// Looks at --out again first, since links may have changed during the checks.
+pub fn save_table(encoded: [u8], out: Path, function: Path, as_read: io.Stat?) {
+  refuse_shared_file(out, function, as_read)
+  if io.stat(out)?.kind == :pipe {
     pipe = open_pipe(out)
-    refuse_shared_file(out, function)  // The wait for a reader can be longer than the checks.
+
+    // During the wait for a reader, the name may have come to lead to another pipe, such as the
+    // listing's. The file that was read is safe by now, since open_pipe opens no ordinary file.
+    refuse_shared_file(out, function, as_read: none)
     pipe.add(encoded)
     pipe.close()
   } else {
