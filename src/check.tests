@@ -1,5 +1,5 @@
+import ./code { code_of }
 import ./engine { Entry, Region }
-import ./layout { Layout }
 import ./model { Model, Step }
 import ./writer
 
@@ -7,7 +7,7 @@ const landing = Landing { handler: 0, depth: 1 }
 
 test "it catches the old writer protecting a block that moved into a region" {
   // The region covers blocks 1 and 2, and block 3 comes between them.
-  code = Code(Layout([1, 2, 2, 1], [0, 1, 3, 2]), [Region { start: 1, end: 5, landing }])
+  code = code_of([1, 2, 2, 1], [0, 1, 3, 2], [Region { start: 1, end: 5, landing }])
   encoded =
     Engine.write_with_old_writer([Region { start: 1, end: 6, landing }]) else panic("it fits")
   expect verify(code, encoded) fails Mismatch { address: 3, expected: none, found: some(_) }
@@ -17,14 +17,14 @@ test "it catches the old writer protecting a block that moved into a region" {
 test "it catches one missing instruction, at either end or at the edge of a batch" {
   size: u32 = batch_size + 2
   hole: u32 = each(0, batch_size - 1, batch_size, batch_size + 1)
-  code = Code(Layout([size], [0]), [Region { start: 0, end: size, landing }])
+  code = code_of([size], [0], [Region { start: 0, end: size, landing }])
   around = [Region { start: 0, end: hole, landing }, Region { start: hole + 1, end: size, landing }]
-  encoded = Engine.encode(writer.write(Code(code.layout, around)).entries)
+  encoded = Engine.encode(writer.write(code_of([size], [0], around)).entries)
   expect verify(code, encoded) fails Mismatch { address: hole, expected: landing, found: none }
 }
 
 test "it catches a wrong handler or a wrong depth" {
-  code = Code(Layout([2], [0]), [Region { start: 1, end: 2, landing }])
+  code = code_of([2], [0], [Region { start: 1, end: 2, landing }])
   wrong = each(Landing { ..landing, handler: 1 }, Landing { ..landing, depth: 0 })
   expect verify(code, Engine.encode([
     Entry { start: 1, length: 1, landing: wrong },

@@ -12,7 +12,7 @@ pub type Problem =
 // The regions are in old addresses.
 pub type Code { pub readonly layout: Layout, pub readonly nesting: Nesting }
   claim every region in @nesting.regions { region.landing.handler < @layout.old_size() }
-  claim @layout.has_right_jumps(handlers_of(@nesting.regions))
+  claim @layout.blocks.handlers == handlers_of(@nesting.regions)
   // No handler is dropped, and none that's needed is dead.
   claim every region in @nesting.regions { not @layout.is_dropped_jump(region.landing.handler) }
   claim every index in 0..@nesting.regions.size {
@@ -32,7 +32,7 @@ pub spec fn handlers_of(regions: [Region]) -> [u32] {
 }
 
 pub fn Code.new(take layout: Layout, regions: [Region]) -> Code {
-  proved require layout.has_right_jumps(handlers_of(regions))
+  proved require layout.blocks.handlers == handlers_of(regions)
   claim if succeeds {
     result.layout == old layout and result.nesting.regions == regions
   }
@@ -47,7 +47,7 @@ pub fn Code.new(take layout: Layout, regions: [Region]) -> Code {
   }
 
   claim if fails Problem.handler_dead(index, block) {
-    needs_dead_handler(old layout, regions, index) and block < old layout.sizes.size
+    needs_dead_handler(old layout, regions, index) and block < old layout.blocks.sizes.size
   }
 
   claim if fails Crossing { first, second } {
@@ -59,7 +59,7 @@ pub fn Code.new(take layout: Layout, regions: [Region]) -> Code {
     if region.landing.handler >= layout.old_size() { fail Problem.handler_outside(index) }
   }
 
-  proof handlers_are_kept(layout, handlers_of(regions))
+  proof handlers_are_kept(layout)
   nested = Nesting(regions)
   refuse_dead_handlers(layout, nested)
   Code { layout, nesting: nested }
@@ -75,10 +75,10 @@ fn refuse_dead_handlers(layout: Layout, nested: Nesting) {
   claim if fails {
     fails Problem.handler_dead(index, block)
       and needs_dead_handler(layout, nested.regions, index)
-      and block < layout.sizes.size
+      and block < layout.blocks.sizes.size
   }
 
-  if layout.dead.is_empty() { return }  // Such a function doesn't pay for the walk.
+  if layout.blocks.dead.is_empty() { return }  // Such a function doesn't pay for the walk.
 
   var start: Address = 0
   while start < layout.size() {

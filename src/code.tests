@@ -1,7 +1,19 @@
 import ./jumps { Exit }
+import ./layout { layout_of }
+
+pub fn code_of(
+  sizes: [Address],
+  order: [Size],
+  regions: [Region],
+  exits: List<(Size, Exit)> = [],
+  dead: [Size] = [],
+) -> Code {
+  handlers = regions.map(region => region.landing.handler)
+  Code(layout_of(sizes, order, exits, handlers, dead), regions)
+}
 
 fn code_with(end: u32, handler: u32) -> Code {
-  Code(Layout([4, 2], [1, 0]), [Region { start: 1, end, landing: Landing { handler, depth: 3 } }])
+  code_of([4, 2], [1, 0], [Region { start: 1, end, landing: Landing { handler, depth: 3 } }])
 }
 
 test "a run ends at the edge of a block or a region, and has its handler's new address" {
@@ -28,10 +40,7 @@ fn with_dead_block(listed: [(u32, u32, u32)]) -> Code {
     landing: Landing { handler, depth: 0 },
   })
 
-  exits: List<(Size, Exit)> = [(0, :jumps(2))]
-  dead: List<Size> = [1]
-  handlers = listed.map(region => region.2)
-  Code(Layout([2, 2, 3], [0, 1, 2], Map.of_pairs(exits), handlers, Set.of(dead)), regions)
+  code_of([2, 2, 3], [0, 1, 2], regions, exits: [(0, :jumps(2))], dead: [1])
 }
 
 test "an instruction that's kept can't have a dead handler, even inside another region" {

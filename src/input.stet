@@ -2,13 +2,13 @@
 import json { Json }
 import ./code { Code, needs_dead_handler }
 import ./engine { Address, Landing, Region, max_code_size }
-import ./jumps { Exit, Jump, are_valid, growth, right_jump }
-import ./layout { Layout, final_size }
+import ./jumps { Blocks, Exit, Jump, growth }
+import ./layout { Layout }
 import ./nesting { is_innermost }
 
 // `names` has the blocks' names, in the new order.
 pub type Input { pub readonly code: Code, pub readonly names: List<Text> }
-  claim @names.size == @code.layout.order.size
+  claim @names.size == @code.layout.blocks.order.size
 
 pub data Invalid { message: Text }
 
@@ -36,13 +36,17 @@ spec fn is_dead(function: Function, index: Int) -> Bool {
   function.blocks.get(index) is some(block) and block.dead
 }
 
+spec fn has_code(function: Function, index: Int) -> Bool {
+  function.blocks.get(index) is some(block) and block.size > 0 and not block.dead
+}
+
 spec fn has_blocks_of(layout: Layout, function: Function) -> Bool {
-  layout.sizes.size == function.blocks.size
-    and layout.order.size == function.order.size
-    and every index, block in function.blocks { layout.sizes[index] == block.size }
-    and every index: Size { layout.dead.has(index) == is_dead(function, index) }
+  layout.blocks.sizes.size == function.blocks.size
+    and layout.blocks.order.size == function.order.size
+    and every index, block in function.blocks { layout.blocks.sizes[index] == block.size }
+    and every index: Size { layout.blocks.dead.has(index) == is_dead(function, index) }
     and every position, name in function.order {
-      function.blocks.get(layout.order[position]) is some(block) and block.name == name
+      function.blocks.get(layout.blocks.order[position]) is some(block) and block.name == name
     }
 }
 
@@ -61,7 +65,9 @@ spec fn listed_exit(function: Function, index: Size) -> Exit? {
 }
 
 spec fn has_exits_of(layout: Layout, function: Function) -> Bool {
-  every index: Size { layout.exits.get(index) == listed_exit(function, index) }
+  every index: Size {
+    layout.blocks.exits.get(index) == listed_exit(function, index)
+  }
 }
 
 spec fn has_regions_of(regions: [Region], function: Function) -> Bool {
@@ -126,11 +132,16 @@ spec fn has_live_target(function: Function, index: Size) -> Bool {
 
 // What this order does at the end of a block.
 spec fn jump_of(function: Function, index: Int) -> Jump? {
-  sizes = function.blocks.map(block => block.size)
-  order = function.order.map(name => index_of(function, name) else 0)
-  handlers = function.regions.map(region => region.handler)
+  blocks = Blocks {
+    sizes: function.blocks.map(block => block.size),
+    order: function.order.map(name => index_of(function, name) else 0),
+    dead: function.dead_blocks(),
+    exits: Map(),  // The rule for one block doesn't read the others' exits.
+    handlers: function.regions.map(region => region.handler),
+  }
+
   exit = if Size.of(index) is some(block) { listed_exit(function, block) } else { none }
-  right_jump(sizes, function.dead_blocks(), order, handlers, index, exit)
+  blocks.jump_for(index, exit)
 }
 
 // The size of the live code, with the jumps that this order adds and without those that it drops.
@@ -289,7 +300,7 @@ proof fn loses_the_same_handlers(function: Function, layout: Layout, regions: [R
     needs_dead_handler(layout, regions, index) == loses_handler(function, index)
   }
 
-  prove layout.sizes == function.blocks.map(block => block.size)
+  prove layout.blocks.sizes == function.blocks.map(block => block.size)
   prove layout.old_size() == size_of(function)
   prove every index, start in layout.old_starts { start == old_start_of(function, index) }
   prove every address: Int {
@@ -311,7 +322,7 @@ fn Function.layout(self) -> Layout {
   }
 
   claim if succeeds {
-    result.has_right_jumps(@regions.map(region => region.handler))
+    result.blocks.handlers == @regions.map(region => region.handler)
   }
 
   var indexes = Map<Str, Size>()
@@ -331,11 +342,16 @@ fn Function.layout(self) -> Layout {
     else fail Invalid { message: "the order has {json.quote(name)}, which isn't a block" })
   sizes = @blocks.map(block => block.size)
   prove sizes.sum() == size_of(self)
-  exits = @exits(indexes)
-  handlers = @regions.map(region => region.handler)
-  dead = @dead_blocks()
-  proof has_final_size(self, sizes, dead, order, exits, handlers)
-  Layout(sizes, order, exits, handlers, dead) catch problem {
+  blocks = Blocks {
+    sizes,
+    order,
+    dead: @dead_blocks(),
+    exits: @exits(indexes),
+    handlers: @regions.map(region => region.handler),
+  }
+
+  proof follows_the_same_rule(self, blocks)
+  Layout(blocks) catch problem {
     message = match problem {
       :too_large => "the code has more than {max_code_size.with_commas()} instructions"
       :grows_too_large =>
@@ -359,20 +375,14 @@ fn Function.dead_blocks(self) -> Set<Size> {
   dead
 }
 
-proof fn has_final_size(
-  function: Function,
-  sizes: [Address],
-  dead: Set<Size>,
-  order: [Size],
-  exits: Map<Size, Exit>,
-  handlers: [u32],
-) {
-  require sizes == function.blocks.map(block => block.size)
-  require identical(dead, function.dead_blocks())
-  require order == function.order.map(name => index_of(function, name) else 0)
-  require handlers == function.regions.map(region => region.handler)
-  require every index: Size { exits.get(index) == listed_exit(function, index) }
-  claim final_size(sizes, dead, order, exits, handlers) == final_size_of(function)
+proof fn follows_the_same_rule(function: Function, blocks: Blocks) {
+  require blocks.sizes == function.blocks.map(block => block.size)
+  require identical(blocks.dead, function.dead_blocks())
+  require blocks.order == function.order.map(name => index_of(function, name) else 0)
+  require blocks.handlers == function.regions.map(region => region.handler)
+  require every index: Size { blocks.exits.get(index) == listed_exit(function, index) }
+  claim every index: Size { blocks.right_jump(index) == jump_of(function, index) }
+  claim blocks.right_code_size() == final_size_of(function)
 }
 
 // True if the map has each block's index by its name, and nothing else.
@@ -393,7 +403,11 @@ fn Function.exits(self, indexes: Map<Str, Size>) -> Map<Size, Exit> {
   }
 
   claim if succeeds {
-    are_valid(result, @blocks.map(block => block.size), @dead_blocks())
+    every index, exit in result {
+      has_code(self, index)
+        and has_code(self, exit.target())
+        and (exit is :jumps(_) or index < exit.target())
+    }
   }
 
   var exits = Map<Size, Exit>()

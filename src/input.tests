@@ -20,7 +20,7 @@ fn refusal(part: Str, replacement: Str) -> Text {
 test "it reads the blocks, the regions and the order" {
   expect parse(sample).names == ["b", "a"]
   read = parse(sample).code
-  expect read.layout.sizes == [4, 2] and read.layout.order == [1, 0]
+  expect read.layout.blocks.sizes == [4, 2] and read.layout.blocks.order == [1, 0]
   expect read.nesting.regions == [
     Region { start: 0, end: 3, landing: Landing { handler: 5, depth: 7 } },
     Region { start: 1, end: 2, landing: Landing { handler: 4, depth: 8 } },
@@ -39,8 +39,8 @@ test "it says what's wrong with the blocks or their order" {
 test "a block falls into the next one that has any code" {
   source = sample.replace(`"size": 4}`, `"size": 4, "falls": true}, {"name": "gap", "size": 0}`)
   read = parse(source.replace(`["b", "a"]`, `["b", "a", "gap"]`))
-  expect read.code.layout.exits == Map.of_pairs([(0, Exit.falls(2))])
-  expect parse(sample.replace(`"size": 2`, `"size": 2, "falls": false`)).code.layout.exits
+  expect read.code.layout.blocks.exits == Map.of_pairs([(0, Exit.falls(2))])
+  expect parse(sample.replace(`"size": 2`, `"size": 2, "falls": false`)).code.layout.blocks.exits
     .is_empty()
 }
 
@@ -55,7 +55,7 @@ test "it says what's wrong with a block that falls" {
 test "a block may jump to any block that has code, even itself" {
   source = sample.replace(`"size": 4`, `"size": 4, "falls": false, "jumps_to": "b"`)
   read = parse(source.replace(`"size": 2`, `"size": 2, "jumps_to": "b"`))
-  expect read.code.layout.exits == Map.of_pairs([(0, Exit.jumps(1)), (1, Exit.jumps(1))])
+  expect read.code.layout.blocks.exits == Map.of_pairs([(0, Exit.jumps(1)), (1, Exit.jumps(1))])
 }
 
 test "it says what's wrong with a block that jumps" {
@@ -110,7 +110,7 @@ test "an added jump makes no room for a region or a handler" {
 test "a block is dead only if it's marked true" {
   source = sample.replace(`"size": 4`, `"size": 4, "dead": true`)
   read = parse(source.replace(`"size": 2`, `"size": 2, "dead": false`)).code
-  expect read.layout.dead.keys() == [0] and read.size() == 2
+  expect read.layout.blocks.dead.keys() == [0] and read.size() == 2
 }
 
 test "a live block can't go on to a dead one, even if live code comes after that" {
@@ -125,7 +125,7 @@ test "a live block falls past a dead one that's empty" {
   gap = `{"name": "gap", "size": 0, "dead": true}`
   source = sample.replace(`"size": 4}`, `"size": 4, "falls": true}, ` + gap)
   read = parse(source.replace(`["b", "a"]`, `["b", "a", "gap"]`))
-  expect read.code.layout.exits == Map.of_pairs([(0, Exit.falls(2))])
+  expect read.code.layout.blocks.exits == Map.of_pairs([(0, Exit.falls(2))])
 }
 
 test "a dead block may go on to a dead one, and gains no jump" {

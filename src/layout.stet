@@ -1,73 +1,43 @@
 // Maps addresses between the old order of a function's blocks and the new one.
 import ./engine { Address, max_code_size }
-import ./jumps {
-  Exit, Jump, are_valid, ends_in_handler, growth, has_code, is_followed_by, plan, resized,
-  right_jump,
-}
+import ./jumps { Blocks, Jump, growth, resized }
 
 // A block is known by its index in the old order.
 pub type Problem = too_large | grows_too_large | repeated(block: Size) | left_out(block: Size)
 
-// `sizes` has each block's size in the old order, and `order` has their indexes in the new one.
-// `dead`, `exits` and `jumps` only have the blocks that they apply to, so others cost nothing.
+// `jumps` only has the blocks that have one, so others cost nothing.
 // Each list of starts ends with the size of the whole function.
 pub type Layout {
-  pub readonly sizes: List<Address>,
-  pub readonly dead: Set<Size>,
-  pub readonly order: List<Size>,
-  pub readonly exits: Map<Size, Exit>,
+  pub readonly blocks: Blocks,
   pub readonly jumps: Map<Size, Jump>,
   pub readonly old_starts: List<Address>,
   pub readonly new_starts: List<Address>,
-  positions: List<Size>,  // Each block's index in `order`.
+  positions: List<Size>,  // Each block's index in the new order.
 }
   // Every block is placed exactly once.
-  claim @order.size == @sizes.size and @positions.size == @sizes.size
-  claim every position, block in @order { @positions.get(block) == position }
-  claim every block, position in @positions { @order.get(position) == block }
+  claim @blocks.order.size == @blocks.sizes.size and @positions.size == @blocks.sizes.size
+  claim every position, block in @blocks.order { @positions.get(block) == position }
+  claim every block, position in @positions { @blocks.order.get(position) == block }
   // An empty or dead block has no exit and no jump, and isn't a target.
-  claim are_valid(@exits, @sizes, @dead)
+  claim @blocks.has_valid_exits()
   claim every block, jump in @jumps {
-    has_code(@sizes, @dead, block)
-      and if jump is :added(target) | :kept(target) { has_code(@sizes, @dead, target) }
+    @blocks.has_code(block)
+      and if jump is :added(target) | :kept(target) { @blocks.has_code(target) }
   }
+  // Just the right jumps have been added and dropped.
+  claim has_right_jumps(@blocks, @jumps)
   // In each order, the blocks follow one another from address 0. A dead block takes no room in the
   // new one, and only a jump changes any other's size.
-  claim @old_starts.size == @sizes.size + 1 and @new_starts.size == @sizes.size + 1
+  claim @old_starts.size == @blocks.sizes.size + 1 and @new_starts.size == @blocks.sizes.size + 1
   claim @old_starts[0] == 0 and @new_starts[0] == 0
-  claim every block, size in @sizes { @old_starts[block + 1] == @old_starts[block] + size }
-  claim every position, block in @order {
+  claim every block, size in @blocks.sizes { @old_starts[block + 1] == @old_starts[block] + size }
+  claim every position, block in @blocks.order {
     @new_starts[position + 1]
       == @new_starts[position]
-        + if @dead.has(block) { 0 } else { @sizes[block] + growth(@jumps.get(block)) }
+        + if @blocks.dead.has(block) { 0 } else { @blocks.sizes[block] + growth(@jumps.get(block)) }
   }
-  claim every block, start in @old_starts { start == @sizes[..block].sum() }
-  claim @old_starts[@sizes.size] == @sizes.sum()
-
-// How many instructions the function has without its dead blocks, once its jumps follow the rule.
-pub spec fn final_size(
-  sizes: [Address],
-  dead: Set<Size>,
-  order: [Size],
-  exits: Map<Size, Exit>,
-  handlers: [u32],
-) -> Int {
-  range_list(0, sizes.size)
-    .sum(block => final_block_size(sizes, dead, order, exits, handlers, block))
-}
-
-pub spec fn final_block_size(
-  sizes: [Address],
-  dead: Set<Size>,
-  order: [Size],
-  exits: Map<Size, Exit>,
-  handlers: [u32],
-  block: Int,
-) -> Int {
-  if dead.has(block) { return 0 }
-  (sizes.get(block) else 0)
-    + growth(right_jump(sizes, dead, order, handlers, block, exits.get(block)))
-}
+  claim every block, start in @old_starts { start == @blocks.sizes[..block].sum() }
+  claim @old_starts[@blocks.sizes.size] == @blocks.sizes.sum()
 
 pub spec fn is_repeated(order: [Size], block: Int) -> Bool {
   any second in 0..order.size {
@@ -75,130 +45,106 @@ pub spec fn is_repeated(order: [Size], block: Int) -> Bool {
   }
 }
 
-// True if just the right jumps have been added and dropped, for a function with these handlers.
-pub spec fn Layout.has_right_jumps(self, handlers: [u32]) -> Bool {
+spec fn has_right_jumps(blocks: Blocks, jumps: Map<Size, Jump>) -> Bool {
   opaque
-  every block: Size {
-    @jumps.get(block) == right_jump(@sizes, @dead, @order, handlers, block, @exits.get(block))
-  }
+  every block: Size { jumps.get(block) == blocks.right_jump(block) }
 }
 
-// `handlers` has every handler's old address, since a jump that's one of them is never dropped.
-pub fn Layout.new(
-  sizes: [Address],
-  order: [Size],
-  exits: Map<Size, Exit> = Map(),
-  handlers: [u32] = [],
-  dead: Set<Size> = Set(),
-) -> Layout {
-  require every block in order { block < sizes.size }
-  proved require are_valid(exits, sizes, dead)
-  claim if succeeds {
-    result.sizes == sizes
-      and result.order == order
-      and identical(result.exits, exits)
-      and identical(result.dead, dead)
-  }
-
-  claim if succeeds { sizes.sum() <= 4_294_967_295 }
-  claim if succeeds { result.has_right_jumps(handlers) }
-  claim if succeeds {
-    result.size() == final_size(sizes, dead, order, exits, handlers)
-  }
+pub fn Layout.new(take blocks: Blocks) -> Layout {
+  require every block in blocks.order { block < blocks.sizes.size }
+  proved require blocks.has_valid_exits()
+  claim if succeeds { identical(result.blocks, old blocks) }
+  claim if succeeds { (old blocks).sizes.sum() <= 4_294_967_295 }
+  claim if succeeds { result.size() == (old blocks).right_code_size() }
 
   // It's only refused for a fault that it has.
-  claim if fails Problem.too_large { sizes.sum() > 4_294_967_295 }
-  claim if fails Problem.grows_too_large {
-    final_size(sizes, dead, order, exits, handlers) > 4_294_967_295
+  claim if fails Problem.too_large { (old blocks).sizes.sum() > 4_294_967_295 }
+  claim if fails Problem.grows_too_large { (old blocks).right_code_size() > 4_294_967_295 }
+  claim if fails Problem.repeated(block) { is_repeated((old blocks).order, block) }
+  claim if fails Problem.left_out(block) {
+    block < (old blocks).sizes.size and not (old blocks).order.has(block)
   }
 
-  claim if fails Problem.repeated(block) { is_repeated(order, block) }
-  claim if fails Problem.left_out(block) { block < sizes.size and not order.has(block) }
+  positions = positions_in(blocks.order, blocks.sizes.size)
+  old_starts = starts_of(blocks.sizes) else fail Problem.too_large
+  jumps = blocks.plan_jumps(positions, old_starts)
 
-  positions = positions_in(order, sizes.size)
-  old_starts = starts_of(sizes) else fail Problem.too_large
-  jumps = plan(sizes, dead, order, exits, handlers, positions, old_starts)
-
+  prove every block, jump in jumps { jump == blocks.right_jump(block) }
   prove every block, jump in jumps {
-    jump == right_jump(sizes, dead, order, handlers, block, exits.get(block))
-  }
-
-  prove every block, jump in jumps {
-    exits.get(block) is some(exit)
+    blocks.exits.get(block) is some(exit)
       and if jump is :added(target) | :kept(target) { target == exit.target() }
   }
 
   // A block that gains a jump has a target after it, so it wasn't yet as large as can be.
   prove old_starts.is_sorted()
   prove every block, jump in jumps {
-    has_code(sizes, dead, block) and (jump is not :added(_) or sizes[block] < max_code_size)
+    blocks.has_code(block) and (jump is not :added(_) or blocks.sizes[block] < max_code_size)
   }
 
-  new_sizes: List<Address> =
-    order.map(block => if dead.has(block) { 0 } else { resized(sizes[block], jumps.get(block)) })
-  proof adds_up_to_final_size(sizes, dead, order, exits, handlers, positions, new_sizes)
+  new_sizes: List<Address> = blocks.order.map(block => {
+    if blocks.dead.has(block) { 0 } else { resized(blocks.sizes[block], jumps.get(block)) }
+  })
+
+  proof adds_up_to_right_size(blocks, positions, new_sizes)
   new_starts = starts_of(new_sizes) else fail Problem.grows_too_large
-  Layout { sizes, dead, order, exits, jumps, old_starts, new_starts, positions }
+  Layout { blocks, jumps, old_starts, new_starts, positions }
 }
 
 // Both orders have the same blocks, so their final sizes add up to the same in either.
-proof fn adds_up_to_final_size(
-  sizes: [Address],
-  dead: Set<Size>,
-  order: [Size],
-  exits: Map<Size, Exit>,
-  handlers: [u32],
-  positions: [Size],
-  new_sizes: [Address],
-) {
-  require positions.size == sizes.size and new_sizes.size == order.size
-  require every position, block in order { positions.get(block) == position }
-  require every block, position in positions { order.get(position) == block }
-  require every position, block in order {
-    new_sizes[position] == final_block_size(sizes, dead, order, exits, handlers, block)
+proof fn adds_up_to_right_size(blocks: Blocks, positions: [Size], new_sizes: [Address]) {
+  require positions.size == blocks.sizes.size and new_sizes.size == blocks.order.size
+  require every position, block in blocks.order { positions.get(block) == position }
+  require every block, position in positions { blocks.order.get(position) == block }
+  require every position, block in blocks.order {
+    new_sizes[position] == blocks.right_block_size(block)
   }
 
-  claim order.size == sizes.size
-  claim new_sizes.sum() == final_size(sizes, dead, order, exits, handlers)
+  claim blocks.order.size == blocks.sizes.size
+  claim new_sizes.sum() == blocks.right_code_size()
 
-  prove every block in 0..sizes.size { order.count_of(block) == 1 }
-  prove every block in 0..sizes.size { range_list(0, sizes.size).count_of(block) == 1 }
-
-  prove is_permutation(order, range_list(0, sizes.size))
+  count = blocks.sizes.size
+  prove every block in 0..count { blocks.order.count_of(block) == 1 }
+  prove every block in 0..count { range_list(0, count).count_of(block) == 1 }
+  prove is_permutation(blocks.order, range_list(0, count))
+  prove new_sizes.sum() == blocks.order.sum(block => blocks.right_block_size(block))
 }
 
 // How many instructions the function had before the move.
 pub fn Layout.old_size(self) -> Address {
-  claim result == @sizes.sum()
+  claim result == @blocks.sizes.sum()
 
-  @old_starts[@sizes.size]
+  @old_starts[@blocks.sizes.size]
 }
 
 spec fn Layout.new_size_of(self, block: Int) -> Int {
-  if @dead.has(block) { 0 } else { (@sizes.get(block) else 0) + growth(@jumps.get(block)) }
+  if @blocks.dead.has(block) {
+    0
+  } else {
+    (@blocks.sizes.get(block) else 0) + growth(@jumps.get(block))
+  }
 }
 
 // The size of the live blocks, with the added jumps and without the dropped ones.
 pub spec fn Layout.total_size(self) -> Int {
   opaque
-  @order.sum(block => @new_size_of(block))
+  @blocks.order.sum(block => @new_size_of(block))
 }
 
 // How many instructions it has now.
 pub fn Layout.size(self) -> Address {
   claim result == @total_size()
 
-  prove every position in 0..=@order.size {
-    @new_starts[position] == @order[..position].sum(block => @new_size_of(block))
+  prove every position in 0..=@blocks.order.size {
+    @new_starts[position] == @blocks.order[..position].sum(block => @new_size_of(block))
   }
 
-  @new_starts[@sizes.size]
+  @new_starts[@blocks.sizes.size]
 }
 
 // Where a block now starts.
 pub fn Layout.start_of(self, block: Size) -> Address {
-  proved require block < @sizes.size
-  claim every position, placed in @order {
+  proved require block < @blocks.sizes.size
+  claim every position, placed in @blocks.order {
     if placed == block { result == @new_starts[position] }
   }
 
@@ -208,9 +154,9 @@ pub fn Layout.start_of(self, block: Size) -> Address {
 // True if the instruction that was at `from` is now at `to`, since both are the same distance into
 // the same block. Dead code, or a jump that was dropped, isn't anywhere.
 pub spec fn Layout.moves(self, from: Int, to: Int) -> Bool {
-  any position, block in @order {
+  any position, block in @blocks.order {
     offset = to - @new_starts[position]
-    0 <= offset < @sizes[block]
+    0 <= offset < @blocks.sizes[block]
       and to < @new_starts[position + 1]
       and from == @old_starts[block] + offset
   }
@@ -224,8 +170,8 @@ pub spec fn Layout.is_dropped_jump(self, address: Int) -> Bool {
 // `address` is an old one.
 pub spec fn Layout.is_dead_code(self, address: Int) -> Bool {
   opaque
-  any block in 0..@sizes.size {
-    @dead.has(block) and @old_starts[block] <= address < @old_starts[block + 1]
+  any block in 0..@blocks.sizes.size {
+    @blocks.dead.has(block) and @old_starts[block] <= address < @old_starts[block + 1]
   }
 }
 
@@ -237,7 +183,7 @@ pub spec fn Layout.keeps(self, address: Int) -> Bool {
 
 // `address` is a new one.
 pub spec fn Layout.is_added_jump(self, address: Int) -> Bool {
-  any position, block in @order {
+  any position, block in @blocks.order {
     @jumps.get(block) is some(:added(_)) and address == @new_starts[position + 1] - 1
   }
 }
@@ -298,12 +244,11 @@ pub proof fn moves_inside(layout: Layout, from: Int, to: Int) {
 }
 
 // No handler is dropped.
-pub proof fn handlers_are_kept(layout: Layout, handlers: [u32]) {
-  require layout.has_right_jumps(handlers)
-  claim every handler in handlers { not layout.is_dropped_jump(handler) }
+pub proof fn handlers_are_kept(layout: Layout) {
+  claim every handler in layout.blocks.handlers { not layout.is_dropped_jump(handler) }
 
   prove every block, jump in layout.jumps {
-    if jump is :dropped { not ends_in_handler(layout.sizes, handlers, block) }
+    if jump is :dropped { not layout.blocks.ends_in_handler(block) }
   }
 }
 
@@ -330,7 +275,7 @@ proof fn moved_code_is_kept(layout: Layout, from: Int, to: Int) {
   starts_are_sorted(layout)
   moves_inside(layout, from, to)
   block = index_at(layout.old_starts, from)
-  prove every other in 0..layout.sizes.size {
+  prove every other in 0..layout.blocks.sizes.size {
     if layout.old_starts[other] <= from < layout.old_starts[other + 1] { other == block }
   }
 
@@ -340,17 +285,20 @@ proof fn moved_code_is_kept(layout: Layout, from: Int, to: Int) {
 }
 
 // The harm that the rule for jumps has to prevent: a block that goes on to the wrong code.
-pub proof fn blocks_reach_their_targets(layout: Layout, handlers: [u32], position: Size) {
-  require layout.has_right_jumps(handlers), position < layout.order.size
+pub proof fn blocks_reach_their_targets(layout: Layout, position: Size) {
+  require position < layout.blocks.order.size
 
   // It never goes on to a block that's left out.
-  claim if layout.exits.get(layout.order[position]) is some(exit) {
-    not layout.dead.has(exit.target())
+  claim if layout.blocks.exits.get(layout.blocks.order[position]) is some(exit) {
+    not layout.blocks.dead.has(exit.target())
   }
 
   // It jumps to its own target, or has no jump and ends just where its target starts. A block with
   // no target is left as it was.
-  claim match (layout.exits.get(layout.order[position]), layout.jumps.get(layout.order[position])) {
+  claim match (
+    layout.blocks.exits.get(layout.blocks.order[position]),
+    layout.jumps.get(layout.blocks.order[position]),
+  ) {
     (none, jump) => jump is none
     (some(:falls(target)), some(:added(to))) | (some(:jumps(target)), some(:kept(to))) =>
       to == target
@@ -359,34 +307,34 @@ pub proof fn blocks_reach_their_targets(layout: Layout, handlers: [u32], positio
     else => false
   }
 
-  block = layout.order[position]
-  if layout.exits.get(block) is some(exit)
-      and is_followed_by(layout.sizes, layout.dead, layout.order, block, exit.target()) {
+  block = layout.blocks.order[position]
+  if layout.blocks.exits.get(block) is some(exit)
+      and layout.blocks.is_followed_by(block, exit.target()) {
     runs_into_follower(layout, position, exit.target())
   }
 }
 
 // Even a target that has shrunk to nothing has code after it, so no block goes on to the very end.
-pub proof fn targets_stay_inside(layout: Layout, handlers: [u32], target: Size) {
-  require layout.has_right_jumps(handlers), has_code(layout.sizes, layout.dead, target)
+pub proof fn targets_stay_inside(layout: Layout, target: Size) {
+  require layout.blocks.has_code(target)
   claim layout.start_of(target) < layout.size()
-  decreases layout.order.size - layout.positions[target]
+  decreases layout.blocks.order.size - layout.positions[target]
 
   starts_are_sorted(layout)
-  if layout.jumps.get(target) is some(:dropped) and layout.exits.get(target) is some(exit) {
+  if layout.jumps.get(target) is some(:dropped) and layout.blocks.exits.get(target) is some(exit) {
     prove layout.positions[target] < layout.positions[exit.target()]
-    targets_stay_inside(layout, handlers, exit.target())
+    targets_stay_inside(layout, exit.target())
   }
 }
 
 proof fn runs_into_follower(layout: Layout, position: Size, next: Size) {
-  require position < layout.order.size and next < layout.sizes.size
-  require is_followed_by(layout.sizes, layout.dead, layout.order, layout.order[position], next)
+  require position < layout.blocks.order.size and next < layout.blocks.sizes.size
+  require layout.blocks.is_followed_by(layout.blocks.order[position], next)
   claim layout.new_starts[position + 1] == layout.start_of(next)
 
   last = layout.positions[next]
   prove position < last
-    and every at in position + 1..last { not has_code(layout.sizes, layout.dead, layout.order[at]) }
+    and every at in position + 1..last { not layout.blocks.has_code(layout.blocks.order[at]) }
   prove every at in position + 1..last { layout.new_starts[at + 1] == layout.new_starts[at] }
 }
 
@@ -402,10 +350,10 @@ pub fn Layout.new_address(self, address: Address) -> Address {
 pub fn Layout.dead_block_at(self, address: Address) -> Size? {
   proved require address < @old_size()
   claim (result is not none) == @is_dead_code(address)
-  claim if result is some(block) { block < @sizes.size }
+  claim if result is some(block) { block < @blocks.sizes.size }
 
   block = index_at(@old_starts, address)
-  if @dead.has(block) { block } else { none }
+  if @blocks.dead.has(block) { block } else { none }
 }
 
 // Code that moved as one piece: `length` instructions that used to begin at `old_start`.
@@ -422,7 +370,7 @@ pub fn Layout.origin(self, address: Address) -> Origin {
   }
 
   position = index_at(@new_starts, address)
-  block = @order[position]
+  block = @blocks.order[position]
   old_start = @old_starts[block] + (address - @new_starts[position])
   old_end = @old_starts[block + 1]
   if old_start == old_end { return Origin { old_start: old_end - 1, length: 1 } }

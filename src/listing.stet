@@ -40,9 +40,9 @@ fn block_line(parsed: Input, position: Size) -> Text {
   claim result.bytes == layout_line_for(parsed, position)
 
   layout = parsed.code.layout
-  block = layout.order[position]
+  block = layout.blocks.order[position]
   fate = match layout.jumps.get(block) {
-    none if layout.dead.has(block) => ", left out"
+    none if layout.blocks.dead.has(block) => ", left out"
     none => ""
     some(:added(target)) => ", jump added to {layout.start_of(target)}"
     some(:kept(target)) => ", jump kept to {layout.start_of(target)}"
@@ -59,8 +59,11 @@ spec fn layout_line_for(parsed: Input, position: Int) -> [u8] {
   unquoted = parsed.names.get(position) else return []
   name = json.quote(unquoted)
   range = "{layout.new_starts[position]}..{layout.new_starts[position + 1]}"
-  if layout.dead.has(layout.order[position]) { return "block {name} {range}, left out\n".bytes }
-  match layout.jumps.get(layout.order[position]) {
+  if layout.blocks.dead.has(layout.blocks.order[position]) {
+    return "block {name} {range}, left out\n".bytes
+  }
+
+  match layout.jumps.get(layout.blocks.order[position]) {
     none => "block {name} {range}\n".bytes
     some(:added(to)) => "block {name} {range}, jump added to {layout.start_of(to)}\n".bytes
     some(:kept(to)) => "block {name} {range}, jump kept to {layout.start_of(to)}\n".bytes

@@ -2,9 +2,8 @@
 // which `try` was the innermost, and then moves the instructions themselves.
 import json
 import random
-import ./code { Code }
+import ./code { Code, code_of }
 import ./engine { Entry, Landing, Region }
-import ./layout { Layout }
 
 // There are few handlers and depths, so that different regions often share them.
 pub type Few = u8 where it < 3
@@ -187,7 +186,7 @@ pub fn Model.layout_lines(self, order: [Size], scale: u32) -> Text {
 pub fn Model.code(self, order: [Size]) -> Code {
   require @dead.is_empty() and every link in @links { link is none }
 
-  Code(Layout(@blocks.map(block => block.size), order), @regions)
+  code_of(@blocks.map(block => block.size), order, @regions)
 }
 
 // The same function as a user would write it, with each instruction stretched into `scale` of them.

@@ -1,5 +1,5 @@
+import ./code { code_of }
 import ./engine { Engine, Entry, Landing, Region }
-import ./layout { Layout }
 import ./model { Model, Step }
 
 fn look_up_all(code: Code) -> List<Landing?> {
@@ -25,13 +25,13 @@ test "if nothing moves, the old writer's table gives the same answers" (steps: L
 test "a region is split when its middle moves away, and the parts that meet are merged" {
   region = Region { start: 0, end: 6, landing: Landing { handler: 6, depth: 1 } }
   landing = Landing { handler: 4, depth: 1 }
-  expect write(Code(Layout([2, 2, 2, 1], [0, 2, 3, 1]), [region])).entries
+  expect write(code_of([2, 2, 2, 1], [0, 2, 3, 1], [region])).entries
     == [Entry { start: 0, length: 4, landing }, Entry { start: 5, length: 2, landing }]
 }
 
 test "blocks that are only too long together are all protected" {
   region = Region { start: 0, end: 80_001, landing: Landing { handler: 40_000, depth: 1 } }
-  found = look_up_all(Code(Layout([40_000, 1, 40_000, 1], [2, 0, 3, 1]), [region]))
+  found = look_up_all(code_of([40_000, 1, 40_000, 1], [2, 0, 3, 1], [region]))
   landing: Landing? = Landing { handler: 80_001, depth: 1 }
   expect found[..80_000].all(each => each == landing) and found[80_000..] == [none, landing]
 }
