@@ -81,7 +81,7 @@ fn refuse_dead_handlers(layout: Layout, nested: Nesting) {
   if layout.blocks.dead.is_empty() { return }  // Such a function doesn't pay for the walk.
 
   var start: Address = 0
-  while start < layout.size() {
+  while start < layout.new_size() {
     // No error in the final code before `start` goes to a dead handler.
     invariant every to in 0..start { has_live_handler(layout, nested.regions, to) }
 
@@ -118,12 +118,12 @@ spec fn has_live_handler(layout: Layout, regions: [Region], to: Int) -> Bool {
 }
 
 proof fn needs_no_dead_handler(layout: Layout, regions: [Region]) {
-  require every to in 0..layout.size() { has_live_handler(layout, regions, to) }
+  require every to in 0..layout.new_size() { has_live_handler(layout, regions, to) }
   claim every index in 0..regions.size { not needs_dead_handler(layout, regions, index) }
 
   prove every from in 0..layout.old_size() {
     if layout.keeps(from) {
-      any to in 0..layout.size() { layout.stands_for(from, to) }
+      any to in 0..layout.new_size() { layout.stands_for(from, to) }
     }
   } by {
     if layout.keeps(from) { nothing_is_lost(layout, from) }
@@ -132,9 +132,9 @@ proof fn needs_no_dead_handler(layout: Layout, regions: [Region]) {
 
 // How many instructions the final code has.
 pub fn Code.size(self) -> Address {
-  claim result == @layout.total_size()
+  claim result == @layout.blocks.right_code_size()
 
-  @layout.size()
+  @layout.new_size()
 }
 
 // The rule that every table has to keep. `found` is right for the instruction that's now at

@@ -87,6 +87,7 @@ pub spec fn Blocks.right_block_size(self, block: Int) -> Int {
 
 // How many it leaves the whole function with.
 pub spec fn Blocks.right_code_size(self) -> Int {
+  opaque
   range_list(0, @sizes.size).sum(block => @right_block_size(block))
 }
 

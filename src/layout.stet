@@ -38,6 +38,7 @@ pub type Layout {
   }
   claim every block, start in @old_starts { start == @blocks.sizes[..block].sum() }
   claim @old_starts[@blocks.sizes.size] == @blocks.sizes.sum()
+  claim @new_starts[@blocks.sizes.size] == @blocks.right_code_size()
 
 pub spec fn is_repeated(order: [Size], block: Int) -> Bool {
   any second in 0..order.size {
@@ -55,7 +56,7 @@ pub fn Layout.new(take blocks: Blocks) -> Layout {
   proved require blocks.has_valid_exits()
   claim if succeeds { identical(result.blocks, old blocks) }
   claim if succeeds { (old blocks).sizes.sum() <= 4_294_967_295 }
-  claim if succeeds { result.size() == (old blocks).right_code_size() }
+  claim if succeeds { result.new_size() == (old blocks).right_code_size() }
 
   // It's only refused for a fault that it has.
   claim if fails Problem.too_large { (old blocks).sizes.sum() > 4_294_967_295 }
@@ -116,27 +117,9 @@ pub fn Layout.old_size(self) -> Address {
   @old_starts[@blocks.sizes.size]
 }
 
-spec fn Layout.new_size_of(self, block: Int) -> Int {
-  if @blocks.dead.has(block) {
-    0
-  } else {
-    (@blocks.sizes.get(block) else 0) + growth(@jumps.get(block))
-  }
-}
-
-// The size of the live blocks, with the added jumps and without the dropped ones.
-pub spec fn Layout.total_size(self) -> Int {
-  opaque
-  @blocks.order.sum(block => @new_size_of(block))
-}
-
-// How many instructions it has now.
-pub fn Layout.size(self) -> Address {
-  claim result == @total_size()
-
-  prove every position in 0..=@blocks.order.size {
-    @new_starts[position] == @blocks.order[..position].sum(block => @new_size_of(block))
-  }
+// How many it has now, without the dead blocks, and with its jumps added and dropped.
+pub fn Layout.new_size(self) -> Address {
+  claim result == @blocks.right_code_size()
 
   @new_starts[@blocks.sizes.size]
 }
@@ -238,7 +221,7 @@ pub proof fn moves_inside(layout: Layout, from: Int, to: Int) {
 
   require layout.moves(from, to)
 
-  claim 0 <= from < layout.old_size() and 0 <= to < layout.size()
+  claim 0 <= from < layout.old_size() and 0 <= to < layout.new_size()
 
   starts_are_sorted(layout)
 }
@@ -255,7 +238,7 @@ pub proof fn handlers_are_kept(layout: Layout) {
 // Only dead code and dropped jumps are lost, so a rule about every new address covers all the rest.
 pub proof fn nothing_is_lost(layout: Layout, from: Address) {
   require layout.keeps(from)
-  claim any to in 0..layout.size() { layout.moves(from, to) }
+  claim any to in 0..layout.new_size() { layout.moves(from, to) }
 
   prove layout.moves(from, layout.new_address(from))
 }
@@ -279,7 +262,8 @@ proof fn moved_code_is_kept(layout: Layout, from: Int, to: Int) {
     if layout.old_starts[other] <= from < layout.old_starts[other + 1] { other == block }
   }
 
-  prove from - layout.old_starts[block] < layout.new_size_of(block)
+  prove from - layout.old_starts[block]
+    < layout.blocks.sizes[block] + growth(layout.jumps.get(block))
   prove not layout.is_dead_code(from)
   prove not layout.is_dropped_jump(from)
 }
@@ -317,7 +301,7 @@ pub proof fn blocks_reach_their_targets(layout: Layout, position: Size) {
 // Even a target that has shrunk to nothing has code after it, so no block goes on to the very end.
 pub proof fn targets_stay_inside(layout: Layout, target: Size) {
   require layout.blocks.has_code(target)
-  claim layout.start_of(target) < layout.size()
+  claim layout.start_of(target) < layout.new_size()
   decreases layout.blocks.order.size - layout.positions[target]
 
   starts_are_sorted(layout)
@@ -340,7 +324,7 @@ proof fn runs_into_follower(layout: Layout, position: Size, next: Size) {
 
 pub fn Layout.new_address(self, address: Address) -> Address {
   proved require @keeps(address)
-  claim @moves(address, result) and result < @size()
+  claim @moves(address, result) and result < @new_size()
 
   block = index_at(@old_starts, address)
   @start_of(block) + (address - @old_starts[block])
@@ -362,9 +346,9 @@ pub data Origin { old_start: Address, length: Address }
 // Returns where the code came from, between a new address and the end of its block. An added jump
 // is a piece by itself, which counts as coming from the instruction before it.
 pub fn Layout.origin(self, address: Address) -> Origin {
-  proved require address < @size()
+  proved require address < @new_size()
   claim result.length > 0
-  claim address + result.length <= @size() and result.old_start + result.length <= @old_size()
+  claim address + result.length <= @new_size() and result.old_start + result.length <= @old_size()
   claim every to in address..address + result.length {
     @stands_for(result.old_start + (to - address), to)
   }

@@ -21,7 +21,7 @@ test "an empty block takes no room" {
   layout = layout_of([0, 2, 0, 1], [2, 3, 0, 1])
   expect List.filled_by(3, address => layout.new_address(address)) == [1, 2, 0]
   expect layout.origin(1) == Origin { old_start: 0, length: 2 }
-  expect layout_of([], []).size() == 0
+  expect layout_of([], []).new_size() == 0
 }
 
 test "the new order has to have each block once" {
@@ -53,8 +53,8 @@ test "an added jump counts as coming from the instruction before it" {
 
 test "the added jumps have to fit in 32-bit addresses too" {
   exits: List<(Size, Exit)> = [(0, :falls(1))]
-  expect layout_of([0xffff_fffd, 1], [1, 0], exits).size() == 0xffff_ffff
-  expect layout_of([0xffff_fffe, 1], [0, 1], exits).size() == 0xffff_ffff
+  expect layout_of([0xffff_fffd, 1], [1, 0], exits).new_size() == 0xffff_ffff
+  expect layout_of([0xffff_fffe, 1], [0, 1], exits).new_size() == 0xffff_ffff
   expect layout_of([0xffff_fffe, 1], [1, 0], exits) fails Problem.grows_too_large
 }
 
@@ -80,7 +80,7 @@ test "a block that shrinks to nothing is still a follower" {
 
 test "a dropped jump makes room for one that's added before it" {
   exits: List<(Size, Exit)> = [(0, :falls(1)), (2, :jumps(3))]
-  expect layout_of([0xffff_fffc, 1, 1, 1], [1, 0, 2, 3], exits).size() == 0xffff_ffff
+  expect layout_of([0xffff_fffc, 1, 1, 1], [1, 0, 2, 3], exits).new_size() == 0xffff_ffff
   expect layout_of([0xffff_fffc, 1, 1, 1], [1, 0, 3, 2], exits) fails Problem.grows_too_large
 }
 
@@ -100,7 +100,7 @@ test "the search for a follower passes over a dead block" {
 
 test "a dead block counts toward the limit on the input, but not the one on the final code" {
   exits: List<(Size, Exit)> = [(0, :falls(1))]
-  expect layout_of([0xffff_fffd, 1, 1], [1, 2, 0], exits, dead: [2]).size() == 0xffff_ffff
+  expect layout_of([0xffff_fffd, 1, 1], [1, 2, 0], exits, dead: [2]).new_size() == 0xffff_ffff
   expect layout_of([0xffff_fffd, 1, 1], [1, 2, 0], exits) fails Problem.grows_too_large
   expect layout_of([1, 0xffff_ffff], [0, 1], dead: [1]) fails Problem.too_large
 }
