@@ -109,11 +109,28 @@ fn Function.layout(self) -> Layout {
     result.blocks.handlers == @regions.map(region => region.handler)
   }
 
+  indexes = @indexes_by_name()
+  blocks = Blocks {
+    sizes: @blocks.map(block => block.size),
+    order: @order_as_indexes(indexes),
+    dead: @dead_blocks(),
+    exits: @exits(indexes),
+    handlers: @regions.map(region => region.handler),
+  }
+
+  prove blocks.sizes.sum() == size_of(self)
+  proof follows_the_same_rule(self, blocks)
+  Layout(blocks) catch problem { fail invalid_layout(@blocks, problem) }
+}
+
+fn Function.indexes_by_name(self) -> Map<Str, Size> {
+  claim fails == has_repeats(@blocks.map(block => block.name))
+  claim if succeeds { is_index(result, @blocks) }
+
   var indexes = Map<Str, Size>()
   indexes.reserve(@blocks.size)
   for index, block in @blocks {
-    invariant every name, at in indexes { at < index and @blocks[at].name == name }
-    invariant every at in 0..index { indexes.get(@blocks[at].name) == at }
+    invariant is_index(indexes, @blocks[..index])
 
     if indexes.has(block.name) {
       fail Invalid { message: "two blocks are named {json.quote(block.name)}" }
@@ -122,30 +139,12 @@ fn Function.layout(self) -> Layout {
     indexes[block.name] = index
   }
 
-  order = @order.map(name => indexes.get(name)
+  indexes
+}
+
+fn Function.order_as_indexes(self, indexes: Map<Str, Size>) -> List<Size> {
+  @order.map(name => indexes.get(name)
     else fail Invalid { message: "the order has {json.quote(name)}, which isn't a block" })
-  sizes = @blocks.map(block => block.size)
-  prove sizes.sum() == size_of(self)
-  blocks = Blocks {
-    sizes,
-    order,
-    dead: @dead_blocks(),
-    exits: @exits(indexes),
-    handlers: @regions.map(region => region.handler),
-  }
-
-  proof follows_the_same_rule(self, blocks)
-  Layout(blocks) catch problem {
-    message = match problem {
-      :too_large => "the code has more than {max_code_size.with_commas()} instructions"
-      :grows_too_large =>
-        "with its added jumps, the code has more than {max_code_size.with_commas()} instructions"
-      :repeated(block) => "the order has {json.quote(@blocks[block].name)} twice"
-      :left_out(block) => "the order leaves out {json.quote(@blocks[block].name)}"
-    }
-
-    fail Invalid { message }
-  }
 }
 
 fn Function.dead_blocks(self) -> Set<Size> {
@@ -239,4 +238,16 @@ fn refuse_dead_target(blocks: [Block], index: Size, exit: Exit) {
 
 fn invalid_block(block: Block, fault: Str) -> Invalid {
   Invalid { message: "block {json.quote(block.name)} {fault}" }
+}
+
+fn invalid_layout(blocks: [Block], problem: layout.Problem) -> Invalid {
+  message = match problem {
+    :too_large => "the code has more than {max_code_size.with_commas()} instructions"
+    :grows_too_large =>
+      "with its added jumps, the code has more than {max_code_size.with_commas()} instructions"
+    :repeated(block) => "the order has {json.quote(blocks[block].name)} twice"
+    :left_out(block) => "the order leaves out {json.quote(blocks[block].name)}"
+  }
+
+  Invalid { message }
 }
