@@ -1,4 +1,6 @@
 // Maps addresses between the old order of a function's blocks and the new one.
+part layout_spec, layout_promises, layout_lemmas
+
 import ./engine { Address, max_code_size }
 import ./jumps { Blocks, Jump, growth, resized }
 
@@ -40,17 +42,6 @@ pub type Layout {
   claim @old_starts[@blocks.sizes.size] == @blocks.sizes.sum()
   claim @new_starts[@blocks.sizes.size] == @blocks.right_code_size()
 
-pub spec fn is_repeated(order: [Size], block: Int) -> Bool {
-  any second in 0..order.size {
-    order[second] == block and any first in 0..second { order[first] == block }
-  }
-}
-
-spec fn has_right_jumps(blocks: Blocks, jumps: Map<Size, Jump>) -> Bool {
-  opaque
-  every block: Size { jumps.get(block) == blocks.right_jump(block) }
-}
-
 pub fn Layout.new(take blocks: Blocks) -> Layout {
   require every block in blocks.order { block < blocks.sizes.size }
   proved require blocks.has_valid_exits()
@@ -91,25 +82,6 @@ pub fn Layout.new(take blocks: Blocks) -> Layout {
   Layout { blocks, jumps, old_starts, new_starts, positions }
 }
 
-// Both orders have the same blocks, so their final sizes add up to the same in either.
-proof fn adds_up_to_right_size(blocks: Blocks, positions: [Size], new_sizes: [Address]) {
-  require positions.size == blocks.sizes.size and new_sizes.size == blocks.order.size
-  require every position, block in blocks.order { positions.get(block) == position }
-  require every block, position in positions { blocks.order.get(position) == block }
-  require every position, block in blocks.order {
-    new_sizes[position] == blocks.right_block_size(block)
-  }
-
-  claim blocks.order.size == blocks.sizes.size
-  claim new_sizes.sum() == blocks.right_code_size()
-
-  count = blocks.sizes.size
-  prove every block in 0..count { blocks.order.count_of(block) == 1 }
-  prove every block in 0..count { range_list(0, count).count_of(block) == 1 }
-  prove is_permutation(blocks.order, range_list(0, count))
-  prove new_sizes.sum() == blocks.order.sum(block => blocks.right_block_size(block))
-}
-
 // How many instructions the function had before the move.
 pub fn Layout.old_size(self) -> Address {
   claim result == @blocks.sizes.sum()
@@ -132,194 +104,6 @@ pub fn Layout.start_of(self, block: Size) -> Address {
   }
 
   @new_starts[@positions[block]]
-}
-
-// True if the instruction that was at `from` is now at `to`, since both are the same distance into
-// the same block. Dead code, or a jump that was dropped, isn't anywhere.
-pub spec fn Layout.moves(self, from: Int, to: Int) -> Bool {
-  any position, block in @blocks.order {
-    offset = to - @new_starts[position]
-    0 <= offset < @blocks.sizes[block]
-      and to < @new_starts[position + 1]
-      and from == @old_starts[block] + offset
-  }
-}
-
-// `address` is an old one.
-pub spec fn Layout.is_dropped_jump(self, address: Int) -> Bool {
-  any block, jump in @jumps { jump is :dropped and address == @old_starts[block + 1] - 1 }
-}
-
-// `address` is an old one.
-pub spec fn Layout.is_dead_code(self, address: Int) -> Bool {
-  opaque
-  any block in 0..@blocks.sizes.size {
-    @blocks.dead.has(block) and @old_starts[block] <= address < @old_starts[block + 1]
-  }
-}
-
-// True if the instruction that was at this address has to be in the final code.
-pub spec fn Layout.keeps(self, address: Int) -> Bool {
-  opaque
-  0 <= address < @old_size() and not @is_dead_code(address) and not @is_dropped_jump(address)
-}
-
-// `address` is a new one.
-pub spec fn Layout.is_added_jump(self, address: Int) -> Bool {
-  any position, block in @blocks.order {
-    @jumps.get(block) is some(:added(_)) and address == @new_starts[position + 1] - 1
-  }
-}
-
-// True if the instruction that's now at `to` has to be protected as the one at `from` was. Either
-// it's that instruction, or it's a jump that was added after it.
-pub spec fn Layout.stands_for(self, from: Int, to: Int) -> Bool {
-  opaque
-  @moves(from, to) or (@is_added_jump(to) and @moves(from, to - 1))
-}
-
-// No two instructions are moved to one address, and no instruction is moved to two.
-pub proof fn moves_one_to_one(layout: Layout, from: Int, to: Int, other_from: Int, other_to: Int) {
-  about layout.moves(from, to), layout.moves(other_from, other_to)
-
-  require layout.moves(from, to), layout.moves(other_from, other_to)
-
-  claim (from == other_from) == (to == other_to)
-
-  starts_are_sorted(layout)
-}
-
-proof fn starts_are_sorted(layout: Layout) {
-  claim layout.old_starts.is_sorted() and layout.new_starts.is_sorted()
-}
-
-// An added jump takes no instruction's place.
-proof fn added_jump_is_new(layout: Layout, from: Int, to: Int) {
-  require layout.is_added_jump(to)
-  claim not layout.moves(from, to)
-
-  starts_are_sorted(layout)
-}
-
-// Each final instruction stands for just one old one.
-pub proof fn stands_for_one(layout: Layout, from: Int, other_from: Int, to: Int) {
-  about layout.stands_for(from, to), layout.stands_for(other_from, to)
-
-  require layout.stands_for(from, to), layout.stands_for(other_from, to)
-
-  claim from == other_from
-
-  if layout.is_added_jump(to) {
-    added_jump_is_new(layout, from, to)
-    added_jump_is_new(layout, other_from, to)
-  }
-}
-
-// An instruction that moves comes from the old code, and stays inside the final code.
-pub proof fn moves_inside(layout: Layout, from: Int, to: Int) {
-  about layout.moves(from, to)
-
-  require layout.moves(from, to)
-
-  claim 0 <= from < layout.old_size() and 0 <= to < layout.new_size()
-
-  starts_are_sorted(layout)
-}
-
-// No handler is dropped.
-pub proof fn handlers_are_kept(layout: Layout) {
-  claim every handler in layout.blocks.handlers { not layout.is_dropped_jump(handler) }
-
-  prove every block, jump in layout.jumps {
-    if jump is :dropped { not layout.blocks.ends_in_handler(block) }
-  }
-}
-
-// Only dead code and dropped jumps are lost, so a rule about every new address covers all the rest.
-pub proof fn nothing_is_lost(layout: Layout, from: Address) {
-  require layout.keeps(from)
-  claim any to in 0..layout.new_size() { layout.moves(from, to) }
-
-  prove layout.moves(from, layout.new_address(from))
-}
-
-// Neither dead code nor a dropped jump is in the final code, and no jump is added after either.
-pub proof fn only_kept_code_is_placed(layout: Layout, from: Int, to: Int) {
-  require layout.stands_for(from, to)
-  claim layout.keeps(from)
-
-  moved_code_is_kept(layout, from, if layout.moves(from, to) { to } else { to - 1 })
-}
-
-proof fn moved_code_is_kept(layout: Layout, from: Int, to: Int) {
-  require layout.moves(from, to)
-  claim layout.keeps(from)
-
-  starts_are_sorted(layout)
-  moves_inside(layout, from, to)
-  block = index_at(layout.old_starts, from)
-  prove every other in 0..layout.blocks.sizes.size {
-    if layout.old_starts[other] <= from < layout.old_starts[other + 1] { other == block }
-  }
-
-  prove from - layout.old_starts[block]
-    < layout.blocks.sizes[block] + growth(layout.jumps.get(block))
-  prove not layout.is_dead_code(from)
-  prove not layout.is_dropped_jump(from)
-}
-
-// The harm that the rule for jumps has to prevent: a block that goes on to the wrong code.
-pub proof fn blocks_reach_their_targets(layout: Layout, position: Size) {
-  require position < layout.blocks.order.size
-
-  // It never goes on to a block that's left out.
-  claim if layout.blocks.exits.get(layout.blocks.order[position]) is some(exit) {
-    not layout.blocks.dead.has(exit.target())
-  }
-
-  // It jumps to its own target, or has no jump and ends just where its target starts. A block with
-  // no target is left as it was.
-  claim match (
-    layout.blocks.exits.get(layout.blocks.order[position]),
-    layout.jumps.get(layout.blocks.order[position]),
-  ) {
-    (none, jump) => jump is none
-    (some(:falls(target)), some(:added(to))) | (some(:jumps(target)), some(:kept(to))) =>
-      to == target
-    (some(:falls(target)), none) | (some(:jumps(target)), some(:dropped)) =>
-      layout.new_starts[position + 1] == layout.start_of(target)
-    else => false
-  }
-
-  block = layout.blocks.order[position]
-  if layout.blocks.exits.get(block) is some(exit)
-      and layout.blocks.is_followed_by(block, exit.target()) {
-    runs_into_follower(layout, position, exit.target())
-  }
-}
-
-// Even a target that has shrunk to nothing has code after it, so no block goes on to the very end.
-pub proof fn targets_stay_inside(layout: Layout, target: Size) {
-  require layout.blocks.has_code(target)
-  claim layout.start_of(target) < layout.new_size()
-  decreases layout.blocks.order.size - layout.positions[target]
-
-  starts_are_sorted(layout)
-  if layout.jumps.get(target) is some(:dropped) and layout.blocks.exits.get(target) is some(exit) {
-    prove layout.positions[target] < layout.positions[exit.target()]
-    targets_stay_inside(layout, exit.target())
-  }
-}
-
-proof fn runs_into_follower(layout: Layout, position: Size, next: Size) {
-  require position < layout.blocks.order.size and next < layout.blocks.sizes.size
-  require layout.blocks.is_followed_by(layout.blocks.order[position], next)
-  claim layout.new_starts[position + 1] == layout.start_of(next)
-
-  last = layout.positions[next]
-  prove position < last
-    and every at in position + 1..last { not layout.blocks.has_code(layout.blocks.order[at]) }
-  prove every at in position + 1..last { layout.new_starts[at + 1] == layout.new_starts[at] }
 }
 
 pub fn Layout.new_address(self, address: Address) -> Address {
