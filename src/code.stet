@@ -65,6 +65,29 @@ pub fn Code.new(take layout: Layout, regions: [Region]) -> Code {
   Code { layout, nesting: nested }
 }
 
+// Final code that moved together and has one innermost region, or none. It used to begin at
+// `old_start`, and `end` is a new address.
+data Piece { old_start: Address, end: Address, region: Size? }
+
+// One step of every walk through the final code, from a new address to the next edge of a block or
+// a region.
+fn piece_at(layout: Layout, nested: Nesting, start: Address) -> Piece {
+  proved require start < layout.new_size()
+  claim start < result.end <= layout.new_size()
+  claim layout.keeps(result.old_start)
+  claim is_innermost(nested.regions, result.old_start, result.region)
+  claim every to in start..result.end {
+    from = result.old_start + (to - start)
+    layout.stands_for(from, to) and is_innermost(nested.regions, from, result.region)
+  }
+
+  origin = layout.origin(start)
+  proof only_kept_code_is_placed(layout, origin.old_start, start)
+  stretch = nested.stretch_at(origin.old_start)
+  end = start + min(origin.length, stretch.end - origin.old_start)
+  Piece { old_start: origin.old_start, end, region: stretch.region }
+}
+
 // Walks the final code, since a region that gets no entry there doesn't need its handler.
 fn refuse_dead_handlers(layout: Layout, nested: Nesting) {
   proved require every region in nested.regions { region.landing.handler < layout.old_size() }
@@ -85,21 +108,18 @@ fn refuse_dead_handlers(layout: Layout, nested: Nesting) {
     // No error in the final code before `start` goes to a dead handler.
     invariant every to in 0..start { has_live_handler(layout, nested.regions, to) }
 
-    origin = layout.origin(start)
-    proof only_kept_code_is_placed(layout, origin.old_start, start)
-    stretch = nested.stretch_at(origin.old_start)
-    if stretch.region is some(index)
+    piece = piece_at(layout, nested, start)
+    if piece.region is some(index)
         and layout.dead_block_at(nested.regions[index].landing.handler) is some(block) {
       fail Problem.handler_dead(index, block)
     }
 
-    end = start + min(origin.length, stretch.end - origin.old_start)
-    prove every to in start..end { has_live_handler(layout, nested.regions, to) } by {
-      prove layout.stands_for(origin.old_start + (to - start), to)
-      prove is_innermost(nested.regions, origin.old_start + (to - start), stretch.region)
+    prove every to in start..piece.end { has_live_handler(layout, nested.regions, to) } by {
+      prove layout.stands_for(piece.old_start + (to - start), to)
+      prove is_innermost(nested.regions, piece.old_start + (to - start), piece.region)
     }
 
-    start = end
+    start = piece.end
   }
 
   proof needs_no_dead_handler(layout, nested.regions)
@@ -188,20 +208,16 @@ pub proof fn errors_land_safely(code: Code, from: Int, to: Int, found: Landing?)
 // Instructions whose errors all go to `landing`, up to `end`. Both are in new addresses.
 pub data Run { end: Address, landing: Landing? }
 
-// Returns the run from a new address to the next edge of a block or a region.
+// Returns the piece that starts at a new address, with where its errors now go.
 pub fn Code.run_from(self, start: Address) -> Run {
   proved require start < @size()
   claim start < result.end <= @size()
   claim every address in start..result.end { @is_right(address, result.landing) }
 
-  origin = @layout.origin(start)
-  stretch = @nesting.stretch_at(origin.old_start)
-  end = start + min(origin.length, stretch.end - origin.old_start)
-  innermost = stretch.region else return Run { end, landing: none }
+  Piece { end, region, .. } = piece_at(@layout, @nesting, start)
+  innermost = region else return Run { end, landing: none }
   Landing { handler, depth } = @nesting.regions[innermost].landing
-  proof only_kept_code_is_placed(@layout, origin.old_start, start)
   prove not needs_dead_handler(@layout, @nesting.regions, innermost)
-  prove is_innermost(@nesting.regions, origin.old_start, innermost)
   prove @layout.keeps(handler)
   Run { end, landing: Landing { handler: u32(@layout.new_address(handler)), depth } }
 }
