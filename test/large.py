@@ -3,10 +3,11 @@
 bytes and the listing with a table that's worked out an instruction at a time."""
 import itertools
 import json
-import os
 import random
 import struct
 import subprocess
+
+from helpers import FUNCTION, command
 
 MAX_LENGTH = 65_535
 rng = random.Random(1)
@@ -109,11 +110,11 @@ def check(landings, regions, blocks, has_exits=False, dead=frozenset()):
         blocks, layout = add_exits(listed, landings, regions, blocks, order, dead)
     entries = list(entries_of(landings, [old for index in order for old in blocks[index]]))
 
-    with open("function.json", "w") as file:
+    with open(FUNCTION, "w") as file:
         json.dump({"blocks": listed, "regions": regions, "order": [f"b{i}" for i in order]}, file)
 
-    command = [os.environ["PROGRAM"], "function.json", "--out", "table"] + ["--layout"] * has_exits
-    listing = subprocess.run(command, check=True, stdout=subprocess.PIPE).stdout
+    arguments = command("table") + ["--layout"] * has_exits
+    listing = subprocess.run(arguments, check=True, stdout=subprocess.PIPE).stdout
     with open("table", "rb") as file:
         expected = b"".join(struct.pack("<IHHI", *entry) for entry in entries)
         assert file.read() == expected, "the saved table isn't the expected one"

@@ -1,29 +1,17 @@
 #!/usr/bin/env python3
 """Runs the built program, $PROGRAM, with a pipe as its --out."""
 import contextlib
-import json
 import os
 import pathlib
-import struct
 import subprocess
 
-
-def write_function(entries):
-    """Writes f.json, and returns its table and its listing."""
-    starts = range(0, 2 * entries, 2)
-    pathlib.Path("f.json").write_text(json.dumps({
-        "blocks": [{"name": "body", "size": 2 * entries}],
-        "regions": [{"start": at, "end": at + 1, "handler": 1, "depth": 7} for at in starts],
-        "order": ["body"],
-    }))
-    table = b"".join(struct.pack("<IHHI", at, 1, 7, 1) for at in starts)
-    return table, "".join(f"{at}..{at + 1} -> handler 1, depth 7\n" for at in starts).encode()
+from helpers import FUNCTION, command, write_striped_function
 
 
 @contextlib.contextmanager
 def running(out, **options):
-    command = [os.environ["PROGRAM"], "f.json", "--out", out]
-    with subprocess.Popen(command, stdout=subprocess.PIPE, stderr=subprocess.PIPE, **options) as run:
+    streams = {"stdout": subprocess.PIPE, "stderr": subprocess.PIPE}
+    with subprocess.Popen(command(out), **streams, **options) as run:
         try:
             yield run
         finally:
@@ -42,8 +30,8 @@ def expect_to_wait(run):
 
 
 def through_shell(reader):
-    """Runs `f.json --out >(READER)`, and waits for both."""
-    script = f'"$PROGRAM" f.json --out >({reader}); code=$?; wait $!; exit $code'
+    """Runs `FUNCTION --out >(READER)`, and waits for both."""
+    script = f'"$PROGRAM" {FUNCTION} --out >({reader}); code=$?; wait $!; exit $code'
     run = subprocess.run(["bash", "-c", script], capture_output=True, timeout=60)
     return run.returncode, run.stdout, run.stderr.decode()
 
@@ -52,7 +40,7 @@ os.mkfifo("fifo")
 
 # The last has more bytes than a pipe holds, in its table and in its listing.
 for entries in [1, 0, 20_000]:
-    table, listing = write_function(entries)
+    table, listing = write_striped_function(entries)
     result = through_shell("cat > received")
     assert result == (0, listing, ""), result
     assert pathlib.Path("received").read_bytes() == table
@@ -65,34 +53,34 @@ for entries in [1, 0, 20_000]:
     assert pathlib.Path("fifo").is_fifo()
 
 # The reader goes away partway through the table.
-write_function(20_000)
+write_striped_function(20_000)
 with running("fifo") as run:
     subprocess.check_output(["head", "-c", "12", "fifo"], timeout=60)
     assert outcome(run) == (2, b"", "range-table: \"fifo\": it's closed\n")
 
 # The reader had gone before the run began.
-write_function(1)
+write_striped_function(1)
 reader, writer = os.pipe()
 os.close(reader)
 with running(f"/dev/fd/{writer}", pass_fds=[writer]) as run:
     assert outcome(run) == (2, b"", f"range-table: \"/dev/fd/{writer}\": it's closed\n")
 
 # A function that's refused sends nothing, and doesn't wait for a reader.
-pathlib.Path("f.json").write_text("{}")
+FUNCTION.write_text("{}")
 assert through_shell("cat > received")[:2] == (1, b"")
 assert pathlib.Path("received").read_bytes() == b""
 with running("fifo") as run:
     assert outcome(run)[:2] == (1, b"")
 
 # While it waits for a reader, the pipe's name is taken by a link to the input or to the listing.
-write_function(1)
-source = pathlib.Path("f.json").read_bytes()
-for target in ["f.json", "/dev/stdout"]:
+write_striped_function(1)
+source = FUNCTION.read_bytes()
+for target in [FUNCTION, "/dev/stdout"]:
     os.mkfifo("replaced")
     os.symlink(target, "link")
     with running("replaced") as run:
         expect_to_wait(run)
         os.rename("link", "replaced")
         assert outcome(run)[:2] == (2, b""), target
-    assert pathlib.Path("f.json").read_bytes() == source
+    assert FUNCTION.read_bytes() == source
     os.remove("replaced")

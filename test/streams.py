@@ -1,25 +1,14 @@
 #!/usr/bin/env python3
 """Runs the built program, $PROGRAM, with its table, its listing and its messages sent to every mix
 of a few places. Each has to arrive whole and by itself, or else the run has to be refused."""
-import itertools
-import json
 import os
 import pathlib
-import struct
 import subprocess
 
-FUNCTION = {
-    "blocks": [{"name": "body", "size": 2}],
-    "regions": [{"start": 0, "end": 1, "handler": 1, "depth": 7}],
-    "order": ["body"],
-}
-TABLE = struct.pack("<IHHI", 0, 1, 7, 1)
-LISTING = b"0..1 -> handler 1, depth 7\n"
-REFUSAL = b"range-table: --out is where the listing or the messages go\n"
+from helpers import NOWHERE, check_every_mix, command
 
 FILES = ["first", "second", "third"]
 KEPT = FILES + ["pipe", "fifo"]
-NOWHERE = "/dev/null"
 
 
 def open_place(name):
@@ -41,7 +30,7 @@ def run(out, stdout, stderr):
     ends = {name: open_place(name) for name in KEPT + [NOWHERE]}
     writers = {name: writer for name, (_, writer) in ends.items()}
     code = subprocess.run(
-        [os.environ["PROGRAM"], "function.json", "--out", out.format_map(writers)],
+        command(out.format_map(writers)),
         stdout=writers[stdout],
         stderr=writers[stderr],
         pass_fds=writers.values(),
@@ -55,15 +44,8 @@ def run(out, stdout, stderr):
     return code, held
 
 
-pathlib.Path("function.json").write_text(json.dumps(FUNCTION))
-os.mkfifo("fifo")
-os.symlink("first", "link")
-os.symlink("fifo", "fifo_link")
-os.symlink(NOWHERE, "null_link")
-
-failures = []
-for stdout, stderr in itertools.product(KEPT + [NOWHERE], repeat=2):
-    places = {
+def outs_for(stdout, stderr):
+    return {
         "first": "first",
         "link": "first",
         "/dev/fd/{first}": "first",
@@ -79,20 +61,10 @@ for stdout, stderr in itertools.product(KEPT + [NOWHERE], repeat=2):
         NOWHERE: NOWHERE,
         "null_link": NOWHERE,
     }
-    for out, place in places.items():
-        code, held = run(out, stdout, stderr)
-        expected = dict.fromkeys(KEPT, b"")
-        if place in KEPT and place in (stdout, stderr):
-            # They can't share it, so all that's output is a line that says so.
-            expected_code = 2
-            expected[stderr] = REFUSAL
-        else:
-            expected_code = 0
-            expected[place] = TABLE
-            expected[stdout] = LISTING
 
-        expected.pop(NOWHERE, None)
-        if (code, held) != (expected_code, expected):
-            failures.append(f"--out {out} > {stdout} 2> {stderr}: exit code {code}, {held}")
 
-assert not failures, f"{len(failures)} runs went wrong:\n" + "\n".join(failures)
+os.mkfifo("fifo")
+os.symlink("first", "link")
+os.symlink("fifo", "fifo_link")
+os.symlink(NOWHERE, "null_link")
+check_every_mix(KEPT, outs_for, run)
