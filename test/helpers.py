@@ -3,9 +3,11 @@ import json
 import os
 import pathlib
 import struct
+import subprocess
 
 PROGRAM = os.environ["PROGRAM"]
 FUNCTION = pathlib.Path("function.json")
+TABLE = pathlib.Path("table")
 NOWHERE = "/dev/null"
 
 INPUT_REFUSAL = b"range-table: the table would overwrite the input\n"
@@ -14,6 +16,31 @@ STREAM_REFUSAL = b"range-table: --out is where the listing or the messages go\n"
 
 def command(out):
     return [PROGRAM, FUNCTION, "--out", out]
+
+
+def run_to_files(out, *options):
+    """Returns the exit code, the listing and the messages, which go to ordinary files."""
+    listing, messages = pathlib.Path("listing"), pathlib.Path("messages")
+    with listing.open("wb") as stdout, messages.open("wb") as stderr:
+        code = subprocess.run([*command(out), *options], stdout=stdout, stderr=stderr).returncode
+    return code, listing.read_bytes(), messages.read_bytes()
+
+
+def expect_output(source, *options, lines, table):
+    """The source has to be listed as these lines, and saved as this table, which is in hex."""
+    FUNCTION.write_text(source)
+    result = run_to_files(TABLE, *options)
+    assert result == (0, "".join(f"{line}\n" for line in lines).encode(), b""), result
+    assert TABLE.read_bytes() == bytes.fromhex(table), TABLE.read_bytes().hex()
+
+
+def expect_refusal(source, *options, reason):
+    """The source has to be refused for that reason, with no listing and the earlier table intact."""
+    FUNCTION.write_text(source)
+    earlier = TABLE.read_bytes()
+    code, listing, messages = result = run_to_files(TABLE, *options)
+    assert (code, listing) == (1, b"") and reason.encode() in messages, result
+    assert TABLE.read_bytes() == earlier, "the earlier table was changed"
 
 
 def write_striped_function(entries, length=1):
