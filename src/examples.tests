@@ -1,26 +1,7 @@
 // Whole runs of main on functions whose blocks fall, jump or are dead.
-import system { FakeDisk, FakeEnv, FakeLog, FakeStdout }
-import ./main
+import ./main { run_on }
 
-with Env = FakeEnv.new(),
-  Fs, Disk, FileInfo, FileControl = FakeDisk.new(),
-  Log = FakeLog.new(),
-  Stdout, Console = FakeStdout.new()
-
-// Each list holds the function's blocks or its regions, as JSON.
-fn run_on(arguments: Str, blocks: [Str], regions: [Str], order: Str) -> u8 {
-  Fs.files["function"] = concat([
-    `{"blocks": [`,
-    blocks.join(","),
-    `], "regions": [`,
-    regions.join(","),
-    `], "order": `,
-    order,
-    "}",
-  ])
-  Env.arguments = arguments.words().map(word => "{word}")
-  main.main()
-}
+with main
 
 test "a cold block gets a jump to it and a jump back" {
   exit_code = run_on(

@@ -1,9 +1,8 @@
 // Whole runs of main, while a build moves and links files during the check.
 import file_details
 import io
-import system { FakeDisk, FakeEnv, FakeLog, FakeStdout }
 import ./engine { Engine, Entry, Landing, Region }
-import ./main
+import ./main { run_with }
 
 const function = `
   {
@@ -15,10 +14,7 @@ const function = `
 
 const table_bytes: List<u8> = [0, 0, 0, 0, 1, 0, 7, 0, 1, 0, 0, 0]
 
-with Env = FakeEnv.new(),
-  Fs, Disk, FileInfo, FileControl = FakeDisk.new(),
-  Log = FakeLog.new(),
-  Stdout, Console = FakeStdout.new()
+with main
 
 type Name = input | out | spare | other
 
@@ -106,8 +102,7 @@ test "whatever a build changes, the table is saved unless that would replace the
   is_input = not is_unclear and (out == :file(function.bytes) or io.is_same_file("out", "input"))
 
   set_up(is_input_a_link)
-  Env.arguments = ["input", "--out", "out"]
-  exit_code = with Engine = BusyBuild { changes } { main.main() }
+  exit_code = with Engine = BusyBuild { changes } { run_with("input --out out") }
 
   if is_unclear or is_input {
     expect exit_code == 2 and Stdout.out == ""

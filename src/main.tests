@@ -1,29 +1,8 @@
-// These tests run the real main on a simulated machine, with the real Rust code.
 import file_details
-import system { FakeDisk, FakeEnv, FakeLog, FakeStdout }
 import ./engine { Landing }
 import ./model { Ending, Model, Step }
 
-const cold_block: [u8] = embed "../examples/cold_block.json"
-
-fn starting_disk() -> FakeDisk {
-  var disk = FakeDisk.new()
-  disk.files["function"] = cold_block
-  disk.files["table"] = "earlier".bytes
-  disk
-}
-
-with Env = FakeEnv.new(),
-  Fs, Disk, FileInfo, FileControl = starting_disk(),
-  Log = FakeLog.new(),
-  Stdout, Console = FakeStdout.new()
-
-fn run_with(arguments: Str) -> u8 {
-  Env.arguments = arguments.words().map(word => "{word}")
-  main()
-}
-
-fn saved(name: Str) -> List<u8> { Fs.files.get(name) else panic("{name} is gone") }
+with main
 
 test "it lists the table, and saves nothing unless it's asked to" {
   expect run_with("function") == 0 and saved("table") == "earlier".bytes
@@ -221,8 +200,6 @@ test "a table that fails its check is neither saved nor listed" {
   expect Log.lines
     == ["range-table: the check failed at 1: found no handler; expected handler 9, depth 0"]
 }
-
-fn cold_block_entries() -> List<Entry> { writer.write(input.parse(cold_block).code).entries }
 
 test "a table with extra bytes is neither saved nor listed, though every lookup is right" {
   landing = Landing { handler: 0, depth: 0 }

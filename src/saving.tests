@@ -1,8 +1,6 @@
 // These tests run main as a process on a simulated machine, which can crash or run two at once.
 import server/scenarios
-import ./main
-
-const cold_block: [u8] = embed "../examples/cold_block.json"
+import ./main { cold_block }
 
 const one_region = """
   \{
