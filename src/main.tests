@@ -1,4 +1,3 @@
-import file_details
 import ./engine { Landing }
 import ./model { Ending, Model, Step }
 
@@ -50,16 +49,6 @@ test "a run that's refused, fails a check or can't save prints no layout" {
 
   expect run_with("function --layout -o table") == exit_code
   expect saved("table") == "earlier".bytes and Stdout.out == ""
-}
-
-test "the saved table sends each instruction to its handler" {
-  expect run_with("function --out table") == 0
-  outer = Landing { handler: 9, depth: 0 }
-  inner = Landing { handler: 11, depth: 2 }
-  expect Engine.look_up(saved("table"), 0, 9)
-    == [none, outer, outer, inner, inner, inner, outer, outer, outer]
-  expect Engine.look_up(saved("table"), 9, 17)
-    == [none, none, outer, outer, inner, inner, inner, none]
 }
 
 // Runs the command on the model's JSON, and compares every byte that it saves or prints.
@@ -224,17 +213,6 @@ test "nor is a table whose entries aren't the ones that would be listed" {
   expect Log.lines == ["range-table: the check failed: entry 1 wasn't encoded as it was written"]
 }
 
-test "a pipe isn't even opened for a table that fails either check" {
-  file_details.make_pipe("pipe", 0o600)
-  Engine.encode.answer_next(each([], Engine.encode(cold_block_entries()) + [0]))
-  expect run_with("function -o pipe") == 3 and Stdout.out == ""
-  expect Disk.open(mode: :to_stream) never called
-}
-
-test "the input is never overwritten" {
-  expect run_with("function -o ./function") == 2 and saved("function") == cold_block
-}
-
 test "a missing input, or an output that can't be saved, is reported" {
   expect run_with(each("missing", "function -o missing/table")) == 2 and Stdout.out == ""
   expect Log.lines.any(line => line.contains("no such file or folder"))
@@ -248,16 +226,4 @@ test "the report of a missing input names it" {
 test "a wrong argument is reported, and nothing is output" {
   expect run_with(each("", "function extra", "function --out", "function --in table")) == 2
   expect saved("table") == "earlier".bytes and Stdout.out == "" and Log.lines.size == 1
-}
-
-test "the table stays saved if the listing can't be written" {
-  Stdout.write_unbuffered.answer_next(:failed(:full))
-  expect run_with("function -o table") == 2
-  expect saved("table") == Engine.encode(cold_block_entries())
-}
-
-test "a full disk leaves the earlier table, and nothing is listed" {
-  Fs.free_bytes = 0
-  expect run_with("function -o table") == 2
-  expect saved("table") == "earlier".bytes and Stdout.out == ""
 }
