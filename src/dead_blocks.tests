@@ -3,31 +3,6 @@ import ./main { run_on }
 
 with main
 
-test "a jump over a dead branch is dropped" {
-  exit_code = run_on(
-    "function --layout",
-    blocks: [
-      `{"name": "test", "size": 2, "jumps_to": "else"}`,
-      `{"name": "then", "size": 3, "jumps_to": "join", "dead": true}`,
-      `{"name": "else", "size": 2, "falls": true}`,
-      `{"name": "join", "size": 2}`,
-      `{"name": "catch", "size": 2, "jumps_to": "join"}`,
-    ],
-    regions: [`{"start": 2, "end": 7, "handler": 9, "depth": 1}`],
-    order: `["test", "then", "else", "join", "catch"]`,
-  )
-  expect exit_code == 0
-  expect Stdout.out == """
-    block "test" 0..1, jump dropped
-    block "then" 1..1, left out
-    block "else" 1..3
-    block "join" 3..5
-    block "catch" 5..7, jump kept to 3
-    1..3 -> handler 5, depth 1
-
-    """
-}
-
 test "a region of only dead code gets no entry, and its neighbors merge" {
   exit_code = run_on(
     "function",

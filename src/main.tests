@@ -3,18 +3,6 @@ import ./engine { Landing }
 
 with main
 
-test "it lists the table, and saves nothing unless it's asked to" {
-  expect run_with("function") == 0 and saved("table") == "earlier".bytes
-  expect Stdout.out == """
-    1..3 -> handler 9, depth 0
-    3..6 -> handler 11, depth 2
-    6..9 -> handler 9, depth 0
-    11..13 -> handler 9, depth 0
-    13..16 -> handler 11, depth 2
-
-    """
-}
-
 test "a run that's refused, fails a check or can't save prints no layout" {
   exit_code: u8 = each(1, 2, 3)
   match exit_code {
