@@ -69,7 +69,7 @@ test "it says what's wrong with a block that jumps" {
     == `block "a" jumps to "gap", which is empty`
 }
 
-test "the new fields can't be null, repeated or of another type" {
+test "a block's optional fields can't be null, repeated or of another type" {
   field = each(
     `"falls": null`,
     `"falls": 1`,
@@ -135,7 +135,7 @@ test "a dead block may go on to a dead one, and gains no jump" {
   expect read.layout.jumps.is_empty() and read.size() == 0
 }
 
-test "a dead block's exit and size have to be valid as before" {
+test "a dead block's exit and size have to be valid, as a live one's do" {
   expect refusal(`"size": 4`, `"size": 4, "dead": true, "falls": true, "jumps_to": "b"`)
     == `block "a" both falls and jumps`
   expect refusal(`"size": 4`, `"size": 0, "dead": true, "jumps_to": "b"`)
