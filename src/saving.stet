@@ -16,8 +16,8 @@ fn standard_error() -> Path { "/dev/stderr" }
 // Makes every refusal of --out. The table may not replace the input, and it has no header or count,
 // so the engine would read any text in its file as more entries.
 //
-// `function` is the input's name, and `as_read` is the file that was read, which may have lost that
-// name since. `as_read` is none where there's no such file to protect.
+// `function` is the input's name. `as_read` is the file that was read, which may have lost that
+// name since. It's none before the input is read.
 pub fn refuse_shared_file(out: Path, function: Path, as_read: io.Stat?) {
   claim if succeeds {
     io.is_same_file(out, function) returned false
