@@ -11,9 +11,9 @@
 5. Every live block that falls or jumps still goes on to its own target, by running into it or by a
    jump.
 6. The final code has the live blocks' instructions and no others, apart from two changes. A live
-   falling block gains a jump just when its follower isn't its target. A live jumping block loses its
-   jump just when its follower is its target and the jump isn't the handler of any listed region,
-   even one that's empty or covers only dead code.
+   falling block gains a jump just when its follower isn't its target. A live jumping block loses
+   its jump just when its follower is its target and the jump isn't the handler of any listed
+   region, even one that's empty or covers only dead code.
 7. No table or layout is output until the old Rust lookup has given the right answer at every final
    instruction, added jumps included. Each lookup searches the whole table, as it's saved.
 8. Only what was checked is output. `--out` gets the writer's entries and no other byte, the listing
@@ -36,7 +36,7 @@
 - A function with nothing protected has an empty table, which is saved as an empty file.
 - After the checks, "the input" is both what its name now leads to and the file that was read, under
   any name, so long as that file's size and time haven't changed.
-- A pipe, or a path in /dev, is written directly. A named pipe is waited for with no time limit, even
-  if it's given as /dev/fd/3 and an earlier reader has gone. When its reader comes, `--out` is
+- A pipe, or a path in /dev, is written directly. A named pipe is waited for with no time limit,
+  even if it's given as /dev/fd/3 and an earlier reader has gone. When its reader comes, `--out` is
   compared once more with the input's name, the listing and the messages.
 - The table is saved before it's listed, so it stays saved if the listing can't be written.
