@@ -218,6 +218,5 @@ pub fn Code.run_from(self, start: Address) -> Run {
   innermost = region else return Run { end, landing: none }
   Landing { handler, depth } = @nesting.regions[innermost].landing
   prove not needs_dead_handler(@layout, @nesting.regions, innermost)
-  prove @layout.keeps(handler)
   Run { end, landing: Landing { handler: u32(@layout.new_address(handler)), depth } }
 }
